@@ -1,0 +1,98 @@
+// Reads the table of heat properties, a CSV file with a row for each species and temperature.
+import csv
+import ./formula { Formula }
+import ./species { Properties, Role, Row, Species }
+
+pub data BadTable { message: Text }
+
+data Line { name: Text, role: Role, kelvin: F64, enthalpy: F64, entropy: F64? }
+
+Line is csv.Csv {
+  name as "species", kelvin as "T_K", enthalpy as "H_kJ_mol", entropy as "S_J_mol_K"
+}
+
+const phase_tags: List<Text> = ["(g)", "(l)", "(s)"]
+
+// Returns the species in the order in which they first appear.
+pub fn parse(text: Str) -> List<Species> {
+  var by_name = Map<Text, Species>()
+  for (number, line) in read_lines(text) {
+    add_line(edit by_name, line) catch e {
+      fail BadTable { message: "line {number}: {line.name}: {e.message}" }
+    }
+  }
+
+  if by_name.is_empty() { fail BadTable { message: "there are no rows" } }
+  by_name.values()
+}
+
+// Reads a species' name, which is its formula and then perhaps a tag for its phase.
+pub fn parse_name(name: Str) -> Formula {
+  tag = phase_tags.first_where(tag => name.ends_with(tag)) else return formula.parse(name)
+  formula.parse(name.trim_suffix(tag))
+}
+
+fn read_lines(text: Str) -> List<(Int, Line)> {
+  var lines = List<(Int, Line)>()
+  {
+    var reader = csv.named_reader(text, ',')
+    while reader.next() {
+      lines.push((reader.line, reader.decode<Line>(csv.RecordOptions { trim_cells: true })))
+    }
+  } catch e {
+    fail BadTable { message: "{e}" }
+  }
+
+  lines
+}
+
+fn refuse(message: Str) -> never { fail BadTable { message } }
+
+fn add_line(edit by_name: Map<Text, Species>, line: Line) {
+  row = read_row(line)
+  if edit by_name.get(line.name) is some(known) {
+    if line.role != known.role { refuse("its earlier rows have the role {known.role.name}") }
+    check_step(known.rows[known.rows.size - 1], row, line.role)
+    known.rows.push(row)
+    return
+  }
+
+  atoms = parse_name(line.name) catch e { refuse("{e}") }
+  if line.role == :gas and (line.name.ends_with("(l)") or line.name.ends_with("(s)")) {
+    refuse("a liquid or a solid can't have the role gas")
+  }
+
+  if line.role == :soot and line.name != "C(s)" { refuse("only C(s) can have the role soot") }
+
+  by_name[line.name] = Species { name: line.name, formula: atoms, role: line.role, rows: [row] }
+}
+
+fn read_row(line: Line) -> Row {
+  if line.entropy is none and line.role != :inlet { refuse("a product needs an entropy") }
+
+  // Nothing reads an inlet's entropy.
+  properties = Properties { enthalpy: line.enthalpy * 1000.0, entropy: line.entropy else 0.0 }
+  if not [line.kelvin, properties.enthalpy, properties.entropy].all(value => value.is_finite()) {
+    refuse("a number is too large")
+  }
+
+  if not (line.kelvin > 0.0) { refuse("the temperature has to be above 0 K") }
+  Row { kelvin: line.kelvin, properties }
+}
+
+// Checks that a row can follow the one before it, which catches many slips in typing and in units.
+fn check_step(before: Row, row: Row, role: Role) {
+  if row.kelvin <= before.kelvin { refuse("its temperatures have to rise from row to row") }
+  heat = row.properties.enthalpy - before.properties.enthalpy
+  if heat < 0.0 { refuse("its enthalpy falls as the temperature rises") }
+  if role == :inlet { return }
+
+  gain = row.properties.entropy - before.properties.entropy
+  if gain < 0.0 { refuse("its entropy falls as the temperature rises") }
+
+  // As dH = T dS, the heat over the gain in entropy lies between the two temperatures. The factor
+  // of 2 and the 500 J/mol leave room for coarsely rounded rows.
+  if heat < gain * before.kelvin / 2.0 - 500.0 or heat > gain * row.kelvin * 2.0 + 500.0 {
+    refuse("its enthalpy and entropy don't rise together: are they in kJ/mol and J/(mol K)?")
+  }
+}

@@ -1,0 +1,60 @@
+const header = "species,role,T_K,H_kJ_mol,S_J_mol_K\n"
+
+fn refusal(rows: Str) -> Text {
+  _ = parse(header + rows) catch e { return e.message }
+  "accepted"
+}
+
+test "rows are gathered by species, in joules" {
+  all = parse(
+    header + """
+      N2, gas, 300, 0.054, 191.79
+      C(s), soot, 300, 0.016, 5.79
+      N2, gas, 1000, 21.463, 228.17
+
+      CH3(CH2)6CH3(l), inlet, 298.15, -250.1,
+      """
+  )
+  expect all.map(one => (one.name, one.role, one.rows.size))
+    == [("N2", :gas, 2), ("C(s)", :soot, 1), ("CH3(CH2)6CH3(l)", :inlet, 1)]
+  expect all[0].properties_at(1000.0) == Properties { enthalpy: 21463.0, entropy: 228.17 }
+  expect all[2].formula.count("H") == 18
+}
+
+test "a spreadsheet's byte-order mark, line endings and extra columns are accepted" {
+  text = "\u{feff}role,species,source,T_K,S_J_mol_K,H_kJ_mol\r\ngas,N2,JANAF,300,191.79,0.054\r\n"
+  expect parse(text)[0].name == "N2"
+}
+
+test "a bad row is refused, with its line" {
+  expect refusal("") == "there are no rows"
+  expect refusal("AR,gas,300,0,155")
+    == "line 2: AR: at character 1, there's no element with this symbol"
+  expect refusal("N2,gas,0,-8.67,0") == "line 2: N2: the temperature has to be above 0 K"
+  expect refusal("N2,gas,300,1e308,191") == "line 2: N2: a number is too large"
+  expect refusal("N2,gas,300,0,") == "line 2: N2: a product needs an entropy"
+  expect refusal("H2O(l),gas,300,-286,70")
+    == "line 2: H2O(l): a liquid or a solid can't have the role gas"
+  expect refusal("SiO2(s),soot,300,-911,42") == "line 2: SiO2(s): only C(s) can have the role soot"
+  expect refusal(each("N2,plasma,300,0,191", "N2,gas,hot,0,191", "N2,gas,300", "N2,gas,NaN,0,191"))
+    .contains("line 2")
+}
+
+test "a row that can't follow the one before it is refused" {
+  first = "N2,gas,300,0.054,191.79\n"
+  expect refusal(first + each("N2,gas,300,0.054,191.79", "N2,gas,200,-2.857,179.98"))
+    == "line 3: N2: its temperatures have to rise from row to row"
+  expect refusal(first + "N2,inlet,400,2.971,200.18")
+    == "line 3: N2: its earlier rows have the role gas"
+  expect refusal(first + "N2,gas,400,-2.971,200.18")
+    == "line 3: N2: its enthalpy falls as the temperature rises"
+  expect refusal(first + "N2,gas,400,2.971,100.18")
+    == "line 3: N2: its entropy falls as the temperature rises"
+}
+
+test "the wrong units are caught, and coarse rounding isn't" {
+  in_joules = "N2,gas,300,54,191.79\nN2,gas,400,2971,200.18"
+  in_kilocalories = "N2,gas,300,0.013,191.79\nN2,gas,400,0.710,200.18"
+  expect refusal(each(in_joules, in_kilocalories)).ends_with("in kJ/mol and J/(mol K)?")
+  expect refusal("N2,gas,298.15,0,192\nN2,gas,300,0.1,192") == "accepted"
+}
