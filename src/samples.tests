@@ -1,0 +1,30 @@
+// The sample table, for the tests of other modules.
+import ./property_table
+import ./species { Species }
+
+pub const table_bytes: [u8] = embed "../examples/properties.csv"
+
+pub fn all() -> List<Species> { property_table.parse(table_bytes.utf8_lossy()) }
+
+pub fn named(name: Str) -> Species {
+  all().first_where(one => one.name == name) else panic("the sample table has no {name}")
+}
+
+// Just these species, in this order. The names are separated by spaces.
+pub fn only(names: Str) -> List<Species> { names.words().map(name => named(name)) }
+
+// The JANAF tables give these, in kJ/mol with the enthalpy of formation, and J/(mol K).
+test "the sample table is close to the standard values" {
+  (name, kelvin, enthalpy, entropy) = each(
+    ("N2", 1500.0, 38.405, 241.880),
+    ("O2", 1500.0, 40.599, 258.068),
+    ("H2", 2000.0, 52.951, 188.418),
+    ("CO", 1500.0, -110.527 + 38.850, 248.426),
+    ("CO2", 2500.0, -393.522 + 121.917, 322.890),
+    ("H2O", 1500.0, -241.826 + 48.151, 250.620),
+    ("C(s)", 1000.0, 11.795, 24.457),
+  )
+  found = named(name).properties_at(kelvin) else panic("it's in range")
+  expect (found.enthalpy / 1000.0 - enthalpy).abs() < 0.2
+  expect (found.entropy - entropy).abs() < 0.2
+}
