@@ -1,4 +1,6 @@
 // The sample table, for the tests of other modules.
+import ./burner { Burner }
+import ./inlet
 import ./property_table
 import ./species { Species }
 
@@ -12,6 +14,11 @@ pub fn named(name: Str) -> Species {
 
 // Just these species, in this order. The names are separated by spaces.
 pub fn only(names: Str) -> List<Species> { names.words().map(name => named(name)) }
+
+// A burner at 1 atm, with both inlets at 25 °C.
+pub fn burner_of(fuel: Str, air: Str = "O2:21,N2:79") -> Burner {
+  Burner(inlet.read_blend(all(), fuel, 298.15), inlet.read_blend(all(), air, 298.15), 1.01325)
+}
 
 // The JANAF tables give these, in kJ/mol with the enthalpy of formation, and J/(mol K).
 test "the sample table is close to the standard values" {

@@ -1,0 +1,28 @@
+// A burner's two inlets, and what they feed it at each air ratio.
+import ./inlet { Stream }
+
+pub table BadBurner | message: Str {
+  nothing_to_burn   | "the fuel needs no oxygen, so there's no air ratio"
+  no_oxygen         | "the air has no oxygen to spare"
+}
+
+// Each stream is one mole.
+pub type Burner { fuel: Stream, air: Stream, pub readonly bar: F64 }
+
+pub fn Burner.new(fuel: Stream, air: Stream, bar: F64) -> Burner {
+  if not (fuel.oxygen_demand > 0.0) { fail BadBurner.nothing_to_burn }
+  if not (air.oxygen_demand < 0.0) { fail BadBurner.no_oxygen }
+  Burner { fuel, air, bar }
+}
+
+// Moles of air for each mole of fuel. At a ratio of 1, there's just enough to burn it completely.
+pub fn Burner.air_moles(self, air_ratio: F64) -> F64 {
+  air_ratio * @fuel.oxygen_demand / -@air.oxygen_demand
+}
+
+// One mole of fuel with its air.
+pub fn Burner.feed(self, air_ratio: F64) -> Stream {
+  var feed = copy @fuel
+  feed.add(@air, @air_moles(air_ratio))
+  feed
+}

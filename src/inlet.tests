@@ -1,0 +1,46 @@
+import ./samples
+
+fn blend(text: Str, kelvin: F64 = 298.15) -> Stream { read_blend(samples.all(), text, kelvin) }
+
+fn refusal(text: Str, kelvin: F64 = 298.15) -> Text {
+  _ = blend(text, kelvin) catch BadInlet(e) { return e.message }
+  "accepted"
+}
+
+test "a blend is scaled to one mole" {
+  expect blend(each("CH4:3,CO2", "CH4: 75, CO2: 25", "CH4,CO2,CH4:2")) == Stream {
+    atoms: Map.of_pairs([("C", 1.0), ("H", 3.0), ("O", 0.5)]),
+    enthalpy: 0.75 * -74_600.0 + 0.25 * -393_508.0,
+    oxygen_demand: 1.5,
+  }
+}
+
+test "a species with 0 parts supplies no element, and needn't be in range" {
+  expect blend("O2,Ar:0,H2O(l):0", 400.0).atoms.keys() == ["O"]
+}
+
+test "preheating adds enthalpy" {
+  expect (blend("O2", 1000.0).enthalpy - 22_703.0).abs() < 10.0
+}
+
+test "an inlet temperature outside the table is out of range" {
+  expect refusal("CH4,C3H8", 1000.5)
+    == "1000.5 K is out of range: the table has C3H8 for 250 to 1000 K"
+  expect refusal("CH4", 249.0) == "249 K is out of range: the table has CH4 for 250 to 3500 K"
+  expect refusal("C2H5OH(l)", 300.0)
+    == "300 K is out of range: the table has C2H5OH(l) for only 298.15 K"
+}
+
+test "an isomer isn't taken for another" {
+  expect refusal("CH3OCH3") == "CH3OCH3 isn't in the table (with the same atoms, it has C2H5OH(l))"
+  expect refusal("H2S") == "H2S isn't in the table"
+}
+
+test "a badly written blend is refused" {
+  expect refusal("C(H4") == "C(H4: at character 2, this parenthesis is never closed"
+  expect refusal(each("", "CH4,", ":3")) == "expected a formula, or a blend such as CH4:90,C2H6:10"
+  expect refusal(each("CH4:-1", "CH4:", "CH4:NaN", "CH4:90%"))
+    == "CH4: its parts have to be a number, 0 or more"
+  expect refusal("CH4:0") == "every species has 0 parts"
+  expect refusal("CH4:1e308,H2:1e308") == "the parts are too large to add up"
+}
