@@ -1,0 +1,40 @@
+// Chooses the species that a feed can turn into, and the temperatures that their rows all cover.
+import ./species { Species }
+
+// Returns the gases and soot whose elements are all supplied, in the table's order.
+pub fn possible(known: [Species], supply: Map<Text, F64>) -> List<Species> {
+  claim every one in result { is_made_of(one, supply) and one.role != :inlet }
+  claim every one in result {
+    any listed in known { identical(listed, one) }
+  }
+
+  claim every listed in known {
+    if is_made_of(listed, supply) and listed.role != :inlet {
+      any one in result { identical(listed, one) }
+    }
+  }
+
+  known.filter(
+    one => one.role != :inlet and one.formula.atoms.all((symbol, _) => supply.has(symbol))
+  )
+}
+
+pub spec fn is_made_of(one: Species, supply: Map<Text, F64>) -> Bool {
+  every symbol, _ in one.formula.atoms { supply.has(symbol) }
+}
+
+// A temperature at which a species' rows begin or end.
+pub data Limit { kelvin: F64, name: Text }
+
+// Returns the limits of the temperatures that every product's rows cover. If there are no such
+// temperatures, the first limit is above the second.
+pub fn shared_range(products: [Species]) -> (Limit, Limit) {
+  require products.size > 0
+
+  starts_last = products.max_by(one => one.coldest()) else panic("there's a product")
+  ends_first = products.min_by(one => one.hottest()) else panic("there's a product")
+  (
+    Limit { kelvin: starts_last.coldest(), name: starts_last.name },
+    Limit { kelvin: ends_first.hottest(), name: ends_first.name },
+  )
+}
