@@ -1,0 +1,135 @@
+// Finds the mixture of ideal gases with the lowest free energy in a vessel of fixed volume.
+//
+// At that minimum, each element has a potential, and for every gas
+//
+//     ln(moles) = ln(volume) + atoms · potentials - free_energy
+//
+// So the search is over the few potentials, until the gases hold exactly the supply. That's the
+// minimum of the convex function `total moles - supply · potentials`, and every step lowers it.
+// Amounts are kept as logarithms, so none is ever negative, and traces keep their precision.
+import math
+import ./matrix
+
+// The free energy is that of the pure gas at the burner's pressure, in units of RT per mole.
+pub data Gas { atoms: List<F64>, free_energy: F64 }
+
+pub type NotConverged {}
+
+const tolerance = 1e-12  // as a share of each element's supply
+const max_rounds = 500
+
+// Keeps Newton's equations solvable where the main gases tie two elements together, as they do in
+// a cool flame with just enough air.
+const damping = 1e-13
+
+// Volume is measured by the moles of gas that would fill it at the burner's pressure.
+pub type Vessel {
+  supply: List<F64>,
+  atoms: List<List<F64>>,
+  log_volume: F64,
+  log_moles: List<F64>,
+  pub readonly potentials: List<F64>,
+}
+
+pub fn Vessel.new(supply: [F64], gases: [Gas]) -> Vessel {
+  Vessel {
+    supply,
+    atoms: gases.map(gas => gas.atoms),
+    log_volume: 0.0,
+    log_moles: gases.map(gas => -gas.free_energy),
+    potentials: List.filled(supply.size, 0.0),
+  }
+}
+
+pub fn Vessel.moles(self) -> List<F64> { @log_moles.map(amount => amount.exp()) }
+
+// Brings the gases to equilibrium in this volume, starting from the potentials of the last one.
+pub fn Vessel.settle(edit self, log_volume: F64) {
+  for edit amount in @log_moles { amount += log_volume - @log_volume }
+  @log_volume = log_volume
+
+  for _ in 0..max_rounds {
+    for element in 0..@supply.size { @balance_alone(element) }
+    moles = @moles()
+    shortfall = @shortfall(moles)
+    if every i in 0..@supply.size { shortfall[i].abs() <= tolerance * @supply[i] } { return }
+    @balance_together(moles, shortfall)
+  }
+
+  fail NotConverged {}
+}
+
+// The moles of each element that are supplied, but that the gases don't hold.
+fn Vessel.shortfall(self, moles: [F64]) -> List<F64> {
+  List.filled_by(@supply.size, element => {
+    @supply[element] - math.sum_of_pairs(@atoms, moles, (atoms, amount) => atoms[element] * amount)
+  })
+}
+
+// Moves one element's potential toward its balance, by a Newton step on the logarithm of what the
+// gases hold. That works from any distance, even where the amounts would overflow or vanish.
+fn Vessel.balance_alone(edit self, element: Size) {
+  var largest = -F64.infinity()
+  for gas, atoms in @atoms {
+    if atoms[element] > 0.0 { largest = max(largest, @log_moles[gas]) }
+  }
+
+  var held = 0.0, slope = 0.0
+  for gas, atoms in @atoms {
+    if atoms[element] == 0.0 { continue }
+    share = atoms[element] * (@log_moles[gas] - largest).exp()
+    held += share
+    slope += share * atoms[element]
+  }
+
+  change = ((@supply[element] / held).ln() - largest) * held / slope
+  @potentials[element] += change
+  for gas, atoms in @atoms { @log_moles[gas] += change * atoms[element] }
+}
+
+// Moves all of the potentials by a Newton step, which is halved until it's an improvement.
+fn Vessel.balance_together(edit self, moles: [F64], shortfall: [F64]) {
+  direction = matrix.solve(@curvature(moles), copy shortfall)
+  growth = @atoms.map(atoms => math.dot(atoms, direction))
+  descent = math.dot(shortfall, direction)
+
+  var length = 1.0
+  while not (@excess(moles, growth, length) <= 0.9 * length * descent) {
+    length /= 2.0
+    if length == 0.0 { return }
+  }
+
+  for element, change in direction { @potentials[element] += length * change }
+  for gas, change in growth { @log_moles[gas] += length * change }
+}
+
+// How quickly each element's holdings rise with each potential.
+fn Vessel.curvature(self, moles: [F64]) -> List<List<F64>> {
+  var rows = List.filled(@supply.size, List.filled(@supply.size, 0.0))
+  for gas, atoms in @atoms {
+    for row, count in atoms {
+      if count == 0.0 { continue }
+      for column, other in atoms { rows[row][column] += count * other * moles[gas] }
+    }
+  }
+
+  for element, edit row in rows { row[element] += damping * (row[element] + @supply[element]) }
+  rows
+}
+
+// How far the total moles after a step exceed their linear prediction. Subtracting two totals would
+// lose this to rounding near the answer.
+fn Vessel.excess(self, moles: [F64], growth: [F64], length: F64) -> F64 {
+  var total = 0.0
+  for gas, amount in moles {
+    change = length * growth[gas]
+    total += if change < 1.0 {
+      amount * (change.expm1() - change)
+    } else {
+      // The amount may have underflowed.
+      (@log_moles[gas] + change).exp() - amount * (1.0 + change)
+    }
+  }
+
+  total
+}
