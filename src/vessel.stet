@@ -13,14 +13,17 @@ import ./matrix
 // The free energy is that of the pure gas at the burner's pressure, in units of RT per mole.
 pub data Gas { atoms: List<F64>, free_energy: F64 }
 
-pub type NotConverged {}
+pub data NotConverged {}
 
-const tolerance = 1e-12  // as a share of each element's supply
+// These are shares of each element's supply.
+const tolerance = 1e-11
+const rounding = 1e-14
+
 const max_rounds = 500
 
 // Keeps Newton's equations solvable where the main gases tie two elements together, as they do in
 // a cool flame with just enough air.
-const damping = 1e-13
+const damping = 1e-14
 
 // Volume is measured by the moles of gas that would fill it at the burner's pressure.
 pub type Vessel {
@@ -59,16 +62,30 @@ pub fn Vessel.settle(edit self, log_volume: F64) {
   fail NotConverged {}
 }
 
-// The moles of each element that are supplied, but that the gases don't hold.
+// The moles of each element that are supplied, but that the gases don't hold. Mere rounding
+// counts as none, since chasing it in a plentiful element would keep a scarce one from settling.
 fn Vessel.shortfall(self, moles: [F64]) -> List<F64> {
   List.filled_by(@supply.size, element => {
-    @supply[element] - math.sum_of_pairs(@atoms, moles, (atoms, amount) => atoms[element] * amount)
+    held = math.sum_of_pairs(@atoms, moles, (atoms, amount) => atoms[element] * amount)
+    missing = @supply[element] - held
+    if missing.abs() <= rounding * @supply[element] { 0.0 } else { missing }
   })
 }
 
-// Moves one element's potential toward its balance, by a Newton step on the logarithm of what the
-// gases hold. That works from any distance, even where the amounts would overflow or vanish.
+// Moves one element's potential until that element balances. A step from below may overshoot, and
+// from then on they approach from above.
 fn Vessel.balance_alone(edit self, element: Size) {
+  for _ in 0..max_rounds {
+    change = @step_alone(element)
+    @potentials[element] += change
+    for gas, atoms in @atoms { @log_moles[gas] += change * atoms[element] }
+    if not (change.abs() > 1e-6) { return }
+  }
+}
+
+// A Newton step on the logarithm of what the gases hold of one element. That works from any
+// distance, even where the amounts would overflow or vanish.
+fn Vessel.step_alone(self, element: Size) -> F64 {
   var largest = -F64.infinity()
   for gas, atoms in @atoms {
     if atoms[element] > 0.0 { largest = max(largest, @log_moles[gas]) }
@@ -82,9 +99,7 @@ fn Vessel.balance_alone(edit self, element: Size) {
     slope += share * atoms[element]
   }
 
-  change = ((@supply[element] / held).ln() - largest) * held / slope
-  @potentials[element] += change
-  for gas, atoms in @atoms { @log_moles[gas] += change * atoms[element] }
+  ((@supply[element] / held).ln() - largest) * held / slope
 }
 
 // Moves all of the potentials by a Newton step, which is halved until it's an improvement.
