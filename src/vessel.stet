@@ -15,17 +15,20 @@ pub data Gas { atoms: List<F64>, free_energy: F64 }
 
 pub data NotConverged {}
 
-// These are shares of each element's supply.
-const tolerance = 1e-11
-const rounding = 1e-14
-
+const rounding = 1e-14  // as a share of an element's supply
 const max_rounds = 500
 
-// Keeps Newton's equations solvable where the main gases tie two elements together, as they do in
-// a cool flame with just enough air.
-const damping = 1e-14
+// The tolerance is a share of each element's supply. Damping keeps Newton's equations solvable
+// where the main gases tie two elements together, as they do in a cool flame with just enough air.
+// A rough search is so damped that it leaves such ties alone, and still passes the final check on
+// atoms.
+table Search | tolerance: F64 | damping: F64 {
+  precise    | 1e-11          | 1e-14
+  rough      | 5e-10          | 1e-6
+}
 
-// Volume is measured by the moles of gas that would fill it at the burner's pressure.
+// Volume is measured by the moles of gas that would fill it at the burner's pressure. A gas with no
+// atoms, as carbon vapor is over soot, may have an infinite amount, so sums skip their zero terms.
 pub type Vessel {
   supply: List<F64>,
   atoms: List<List<F64>>,
@@ -50,23 +53,40 @@ pub fn Vessel.moles(self) -> List<F64> { @log_moles.map(amount => amount.exp()) 
 pub fn Vessel.settle(edit self, log_volume: F64) {
   for edit amount in @log_moles { amount += log_volume - @log_volume }
   @log_volume = log_volume
+  if not (@balance(:precise) or @balance(:rough)) { fail NotConverged {} }
+}
 
+// Where many potentials fit the supply, finds some that are close to these.
+pub fn Vessel.settle_near(edit self, potentials: [F64]) {
+  @move(List.filled_by(potentials.size, element => potentials[element] - @potentials[element]), 1.0)
+  if not @balance(:rough) { fail NotConverged {} }
+}
+
+// Returns whether the gases came to hold the supply.
+fn Vessel.balance(edit self, search: Search) -> Bool {
   for _ in 0..max_rounds {
     for element in 0..@supply.size { @balance_alone(element) }
     moles = @moles()
     shortfall = @shortfall(moles)
-    if every i in 0..@supply.size { shortfall[i].abs() <= tolerance * @supply[i] } { return }
-    @balance_together(moles, shortfall)
+    if every i, missing in shortfall { missing.abs() <= search.tolerance * @supply[i] } {
+      return true
+    }
+
+    @balance_together(moles, shortfall, search.damping)
   }
 
-  fail NotConverged {}
+  false
 }
 
 // The moles of each element that are supplied, but that the gases don't hold. Mere rounding
 // counts as none, since chasing it in a plentiful element would keep a scarce one from settling.
 fn Vessel.shortfall(self, moles: [F64]) -> List<F64> {
   List.filled_by(@supply.size, element => {
-    held = math.sum_of_pairs(@atoms, moles, (atoms, amount) => atoms[element] * amount)
+    var held = 0.0
+    for gas, atoms in @atoms {
+      if atoms[element] > 0.0 { held += atoms[element] * moles[gas] }
+    }
+
     missing = @supply[element] - held
     if missing.abs() <= rounding * @supply[element] { 0.0 } else { missing }
   })
@@ -103,8 +123,8 @@ fn Vessel.step_alone(self, element: Size) -> F64 {
 }
 
 // Moves all of the potentials by a Newton step, which is halved until it's an improvement.
-fn Vessel.balance_together(edit self, moles: [F64], shortfall: [F64]) {
-  direction = matrix.solve(@curvature(moles), copy shortfall)
+fn Vessel.balance_together(edit self, moles: [F64], shortfall: [F64], damping: F64) {
+  direction = matrix.solve(@curvature(moles, damping), copy shortfall)
   growth = @atoms.map(atoms => math.dot(atoms, direction))
   descent = math.dot(shortfall, direction)
 
@@ -114,12 +134,16 @@ fn Vessel.balance_together(edit self, moles: [F64], shortfall: [F64]) {
     if length == 0.0 { return }
   }
 
+  @move(direction, length)
+}
+
+fn Vessel.move(edit self, direction: [F64], length: F64) {
   for element, change in direction { @potentials[element] += length * change }
-  for gas, change in growth { @log_moles[gas] += length * change }
+  for gas, atoms in @atoms { @log_moles[gas] += length * math.dot(atoms, direction) }
 }
 
 // How quickly each element's holdings rise with each potential.
-fn Vessel.curvature(self, moles: [F64]) -> List<List<F64>> {
+fn Vessel.curvature(self, moles: [F64], damping: F64) -> List<List<F64>> {
   var rows = List.filled(@supply.size, List.filled(@supply.size, 0.0))
   for gas, atoms in @atoms {
     for row, count in atoms {
@@ -138,6 +162,7 @@ fn Vessel.excess(self, moles: [F64], growth: [F64], length: F64) -> F64 {
   var total = 0.0
   for gas, amount in moles {
     change = length * growth[gas]
+    if change == 0.0 { continue }
     total += if change < 1.0 {
       amount * (change.expm1() - change)
     } else {
