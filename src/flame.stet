@@ -1,0 +1,167 @@
+// Finds the temperature at which the equilibrium exhaust holds the same energy as the feed.
+import math
+import ./capacity
+import ./equilibrium { Mixture, Problem, Soot }
+import ./inlet { Stream }
+import ./products { Limit }
+import ./root { Point }
+import ./species { Properties, Species }
+import ./vessel { Gas, NotConverged }
+
+const gas_constant = 8.314462618  // J/(mol K)
+
+// These are in joules for each mole of atoms, of which it takes about 10 to raise the flame by 1 K.
+const search_tolerance = 1e-4
+const energy_tolerance = 1e-2
+
+// Amounts are for the whole feed. `gases` has every gas that the feed's elements could form.
+pub data Flame { kelvin: F64, gases: List<Amount>, soot_moles: F64 }
+pub data Amount { name: Text, moles: F64 }
+
+pub fn Flame.gas_moles(self) -> F64 { @gases.sum(gas => gas.moles) }
+pub fn Flame.has_soot(self) -> Bool { @soot_moles > 0.0 }
+
+pub type NoFlame =
+  | too_cold(Limit)
+  | too_hot(Limit)
+  | no_shared_range(Limit, Limit)
+  | no_room_for(Text)
+  | too_much_air
+  | not_converged
+
+NoFlame is Shown {
+  fn text(self) -> Text {
+    match self {
+      :too_cold(start) =>
+        "out of range: below {start.kelvin} K, where the table starts for {start.name}"
+      :too_hot(end) => "out of range: above {end.kelvin} K, where the table ends for {end.name}"
+      :no_shared_range(start, end) =>
+        "out of range: the table ends for {end.name} before it starts for {start.name}"
+      :no_room_for(symbol) => "no mixture of the table's products can hold all of the {symbol}"
+      :too_much_air => "the amount of air is too large to compute with"
+      :not_converged => "the search found no mixture that passes the checks"
+    }
+  }
+}
+
+// A feed and what it can become. `elements` gives the order of `supply`, and of each gas's atoms.
+type Chemistry {
+  elements: List<Text>,
+  supply: List<F64>,
+  enthalpy: F64,
+  bar: F64,
+  gases: List<Species>,
+  soot: Species?,
+}
+
+pub fn solve(known: [Species], feed: Stream, bar: F64) -> Flame {
+  // The exhaust has a gas only if all of its elements were supplied, and has every such gas.
+  claim if succeeds {
+    every gas in result.gases {
+      any one in known {
+        one.name == gas.name and products.is_made_of(one, feed.atoms)
+      }
+    }
+  }
+
+  claim if succeeds {
+    every one in known {
+      if one.role == :gas and products.is_made_of(one, feed.atoms) {
+        any gas in result.gases { gas.name == one.name }
+      }
+    }
+  }
+
+  possible = products.possible(known, feed.atoms)
+  chemistry = Chemistry {
+    elements: feed.atoms.keys(),
+    supply: feed.atoms.values(),
+    enthalpy: feed.enthalpy,
+    bar,
+    gases: possible.filter(one => one.role == :gas),
+    soot: possible.first_where(one => one.role == :soot),
+  }
+
+  chemistry.check_room(possible)
+  (start, end) = products.shared_range(possible)
+  if start.kelvin > end.kelvin { fail NoFlame.no_shared_range(start, end) }
+
+  (kelvin, mixture) = chemistry.balance_energy(start, end) catch NotConverged(_) {
+    fail NoFlame.not_converged
+  }
+
+  gases = List.filled_by(chemistry.gases.size, gas => {
+    Amount { name: chemistry.gases[gas].name, moles: mixture.gas_moles[gas] }
+  })
+
+  Flame { kelvin, gases, soot_moles: mixture.soot_moles }
+}
+
+fn Chemistry.check_room(self, possible: [Species]) {
+  if not math.sum(@supply).is_finite() { fail NoFlame.too_much_air }
+  if capacity.leftover_element(@supply, possible.map(one => @counts(one))) is some(element) {
+    fail NoFlame.no_room_for(@elements[element])
+  }
+}
+
+fn Chemistry.counts(self, one: Species) -> List<Int> {
+  @elements.map(symbol => one.formula.count(symbol))
+}
+
+// The exhaust's enthalpy rises with its temperature, so the two limits show whether the flame lies
+// between them, with no need to look beyond.
+fn Chemistry.balance_energy(self, start: Limit, end: Limit) -> (F64, Mixture) {
+  claim if succeeds { @surplus(result.0, result.1).abs() <= energy_tolerance }
+
+  low = Point { x: start.kelvin, y: @surplus_at(start.kelvin) }
+  if low.y > search_tolerance { fail NoFlame.too_cold(start) }
+  high = Point { x: end.kelvin, y: @surplus_at(end.kelvin) }
+  if high.y < -search_tolerance { fail NoFlame.too_hot(end) }
+
+  kelvin = root.find(low, high, search_tolerance, x => @surplus_at(x))
+  mixture = equilibrium.solve(@problem_at(kelvin))
+  if not (@surplus(kelvin, mixture).abs() <= energy_tolerance) { fail NotConverged {} }
+  (kelvin, mixture)
+}
+
+fn Chemistry.surplus_at(self, kelvin: F64) -> F64 {
+  @surplus(kelvin, equilibrium.solve(@problem_at(kelvin)))
+}
+
+// How far the mixture's enthalpy is above the feed's, in joules for each mole of atoms.
+fn Chemistry.surplus(self, kelvin: F64, mixture: Mixture) -> F64 {
+  var enthalpy = math.sum_of_pairs(@gases, mixture.gas_moles, (gas, moles) => {
+    moles * properties(gas, kelvin).enthalpy
+  })
+
+  if @soot is some(soot) {
+    enthalpy += mixture.soot_moles * properties(soot, kelvin).enthalpy
+  }
+
+  (enthalpy - @enthalpy) / math.sum(@supply)
+}
+
+// Pressure raises a gas's free energy from its value at 1 bar, and hardly affects a solid's.
+fn Chemistry.problem_at(self, kelvin: F64) -> Problem {
+  Problem {
+    supply: @supply,
+    gases: @gases.map(gas => Gas {
+      atoms: @counts(gas).map(count => F64(count)),
+      free_energy: free_energy(gas, kelvin) + @bar.ln(),
+    }),
+    soot: @soot.map(soot => Soot {
+      carbon: @elements.find("C") else panic("soot is only possible if carbon is supplied"),
+      free_energy: free_energy(soot, kelvin),
+    }),
+  }
+}
+
+// In units of RT per mole, at 1 bar.
+fn free_energy(one: Species, kelvin: F64) -> F64 {
+  at = properties(one, kelvin)
+  (at.enthalpy / kelvin - at.entropy) / gas_constant
+}
+
+fn properties(one: Species, kelvin: F64) -> Properties {
+  one.properties_at(kelvin) else panic("the search stays within every product's rows")
+}
