@@ -21,6 +21,12 @@ pub data Amount { name: Text, moles: F64 }
 pub fn Flame.gas_moles(self) -> F64 { @gases.sum(gas => gas.moles) }
 pub fn Flame.has_soot(self) -> Bool { @soot_moles > 0.0 }
 
+// A gas's share of all the gas, by mole. That's 0 for one that was left out.
+pub fn Flame.fraction(self, name: Str) -> F64 {
+  gas = @gases.first_where(gas => gas.name == name) else return 0.0
+  gas.moles / @gas_moles()
+}
+
 pub type NoFlame =
   | too_cold(Limit)
   | too_hot(Limit)

@@ -1,0 +1,35 @@
+// Runs a burner at each air ratio in a range.
+import ./burner { Burner }
+import ./flame { Flame, NoFlame }
+import ./species { Species }
+
+// A decimal, so that steps of 0.1 land exactly on the last ratio.
+pub type Ratio = Decimal(6)
+
+pub type Outcome = burns(Flame) | unsolved(NoFlame)
+pub data Run { ratio: Ratio, air_moles: F64, outcome: Outcome }
+
+// Returns first, first + step and so on, as far as `last`.
+pub fn ratios(first: Ratio, last: Ratio, step: Ratio) -> List<Ratio> {
+  require 0 < first <= last and step > 0
+
+  List.filled_by((last - first).units / step.units + 1, index => first + step * index)
+}
+
+pub fn run(known: [Species], setup: Burner, ratio: Ratio) -> Run {
+  air_ratio = F64(ratio.units) / 1e6
+  Run { ratio, air_moles: setup.air_moles(air_ratio), outcome: burn(known, setup, air_ratio) }
+}
+
+fn burn(known: [Species], setup: Burner, air_ratio: F64) -> Outcome {
+  found = flame.solve(known, setup.feed(air_ratio), setup.bar) catch why { return :unsolved(why) }
+  :burns(found)
+}
+
+pub fn Run.flame(self) -> read Flame? {
+  if @outcome is :burns(found) { found } else { none }
+}
+
+expect ratios(0.1, 0.3, 0.1) == [0.1, 0.2, 0.3]
+expect ratios(1, 2, 0.4) == [1, 1.4, 1.8]
+expect ratios(1, 1, 5) == [1]
