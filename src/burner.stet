@@ -26,3 +26,7 @@ pub fn Burner.feed(self, air_ratio: F64) -> Stream {
   feed.add(@air, @air_moles(air_ratio))
   feed
 }
+
+pub fn Burner.supplies(self, symbol: Text) -> Bool {
+  @fuel.atoms.has(symbol) or @air.atoms.has(symbol)
+}

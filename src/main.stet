@@ -6,6 +6,7 @@ import ./burner { Burner }
 import ./inlet
 import ./property_table
 import ./report
+import ./soot_limit
 import ./species { Species }
 import ./sweep { Ratio }
 
@@ -63,12 +64,18 @@ fn run(options: Options) -> Bool {
   setup = set_up(known, options)
   runs = sweep.ratios(options.first, options.last, options.step)
     .map(ratio => sweep.run(known, setup, ratio))
-  output = report.text(runs)
+  results = report.Results {
+    runs,
+    soot_limits: soot_limit.find_all(known, setup, runs),
+    is_soot_unknown: setup.supplies("C") and not known.any(one => one.role == :soot),
+  }
+
+  output = report.text(results)
   io.with_stdout(add => add(output)) catch e {
     fail Failure.write_failed("the output is incomplete: {e.text()}")
   }
 
-  runs.all(one => one.outcome is :burns(_))
+  results.runs.all(one => one.outcome is :burns(_))
 }
 
 // Prints the message on standard error, with any control characters escaped, and returns the code.

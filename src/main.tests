@@ -24,6 +24,7 @@ test "a range of air supplies" with scenarios {
       1.0   9.524  2223.4       -  70.870  0.452  8.541  18.329  0.891   0.357  0.316  0.038  0.021  0.186  0.000  0.000
       1.4  13.333  1859.7       -  73.338  5.437  6.963  13.896  0.011   0.005  0.094  0.000  0.005  0.249  0.000  0.000
 
+    As the air is cut, soot becomes stable at an air ratio of 0.3043 and 973.9 K.
     Air and soot are per mole of fuel. Gases are percent of the wet gas, by mole.
     Under 0.001% in every row: C2H2, HCN.
 
@@ -63,6 +64,27 @@ test "a row that's out of range has no numbers, and the others are still printed
   })
 }
 
+test "the note on soot" with scenarios {
+  with_tool(() => {
+    rows = samples.table_bytes.utf8_lossy().lines().map(line => "{line}")
+    write_file("no-soot", rows.filter(row => not row.starts_with("C(s)")).join("\n"))
+    expect run_command("table --fuel CH4 --to 0.3").stdout
+      .contains("\nSoot is stable in all of these")
+    expect run_command("table --fuel CH4 --from 1").stdout
+      .contains("\nSoot isn't stable in any of these")
+    expect run_command("no-soot --fuel H2").stdout.contains("\nSoot isn't stable in any of these")
+
+    unknown = run_command("no-soot --fuel CH4 --to 0.2").stdout
+    expect unknown.contains("  ?  ") and unknown.contains("\nSoot wasn't considered")
+
+    // This flame is too hot for the table between the ratios that soot and those that don't.
+    expect run_command(
+      "table --fuel C2H2 --air O2 --pressure 5 --from 0.1 --to 5 --step 0.7"
+    ).stdout
+      .contains("As the air is cut, soot becomes stable somewhere between air ratios of 0.1 and")
+  })
+}
+
 test "bad input is refused before anything is printed" with scenarios {
   with_tool(() => {
     write_file("bad", "species,role,T_K,H_kJ_mol,S_J_mol_K\nC02,gas,300,-393,214\n")
@@ -89,7 +111,7 @@ test "a damaged table neither hangs nor crashes the program" (position: u16, new
   known = property_table.parse(bytes.utf8_lossy()) catch _ { return }
   setup = samples.burner_of("CH4")
   limits = tasks.Limits { cpu: :total(5s), memory: 1 << 28 }
-  expect tasks.isolated(limits: limits, () => report.text([sweep.run(known, setup, 0.3)])) succeeds
+  expect tasks.isolated(limits: limits, () => sweep.run(known, setup, 0.3)) succeeds
 }
 
 test "a reader that goes away ends the tool with 141" with scenarios {

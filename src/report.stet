@@ -1,34 +1,82 @@
 // Lays out the results for a person to read.
 import unicode
 import ./flame { Flame }
+import ./soot_limit { SootLimit }
 import ./sweep { Ratio, Run }
 
 const least_percent = 0.001  // the last place that's printed
 
-pub fn text(runs: [Run]) -> Text {
-  (shown, traces) = split_gases(runs)
-  places = runs.map(run => places_needed(run.ratio)).max() else 0
+pub data Results {
+  runs: List<Run>,
+  soot_limits: List<SootLimit>,
+  is_soot_unknown: Bool,  // Carbon is supplied, but the table has no soot.
+}
+
+pub fn text(results: Results) -> Text {
+  (shown, traces) = split_gases(results.runs)
+  var notes = soot_notes(results)
+  notes.push("Air and soot are per mole of fuel. Gases are percent of the wet gas, by mole.")
+  if not traces.is_empty() {
+    notes.push("Under {least_percent}% in every row: {traces.join(", ")}.")
+  }
+
+  "{grid(results, shown)}\n{notes.join("\n")}\n"
+}
+
+fn grid(results: Results, shown: [Text]) -> Text {
+  places = results.runs.map(run => places_needed(run.ratio)).max() else 0
   var rows: List<List<Text>> = [
     ["Air", "Air", "Flame", "Soot"] + shown,
     ["ratio", "mol", "K", "mol"] + shown.map(_ => "%"),
   ]
-  for run in runs { rows.push(cells(run, places, shown)) }
+  for run in results.runs {
+    var row: List<Text> = [ratio_text(run.ratio, max(places, 1)), run.air_moles.to_fixed(3)]
+    if run.flame() is some(found) {
+      row.push(found.kelvin.to_fixed(1))
+      row.push(if results.is_soot_unknown { "?" } else { soot_cell(found) })
+      for name in shown { row.push(percent(found, name).to_fixed(3)) }
+    }
 
-  // A reason goes after the table is laid out, or it would widen a column.
+    rows.push(row)
+  }
+
+  // A reason goes in after the table is laid out, or it would widen a column.
   layout = unicode.format_table(rows, List.filled(rows[0].size, unicode.Align.right))
-  var report = ""
+  var lines = ""
   for index, line in layout.lines() {
-    report.add(line)
-    if runs.get(index - 2)?.outcome is some(:unsolved(why)) { report.add("  {why}") }
-    report.add("\n")
+    lines.add(line)
+    if results.runs.get(index - 2)?.outcome is some(:unsolved(why)) { lines.add("  {why}") }
+    lines.add("\n")
   }
 
-  report.add("\nAir and soot are per mole of fuel. Gases are percent of the wet gas, by mole.\n")
-  if not traces.is_empty() {
-    report.add("Under {least_percent}% in every row: {traces.join(", ")}.\n")
+  lines
+}
+
+fn soot_notes(results: Results) -> List<Text> {
+  if results.is_soot_unknown { return ["Soot wasn't considered, since the table has none."] }
+  if not results.soot_limits.is_empty() {
+    return results.soot_limits.map(limit => limit_note(limit))
   }
 
-  report
+  // With no limit, every flame is like the first.
+  first = results.runs.first_where(run => run.flame() is not none)?.flame() else return []
+  if first.has_soot() {
+    ["Soot is stable in all of these flames."]
+  } else {
+    ["Soot isn't stable in any of these flames."]
+  }
+}
+
+fn limit_note(limit: SootLimit) -> Text {
+  (less, more) = (limit.less_air, limit.more_air)
+  opening = "As the air is {if less.has_soot { "cut" } else { "raised" }}, soot becomes stable"
+  if limit.is_exact() {
+    "{opening} at an air ratio of {ratio_text(less.ratio, 4)} and {less.kelvin.to_fixed(1)} K."
+  } else {
+    (low, high) =
+      (less.ratio.text().without_trailing_zeros(), more.ratio.text().without_trailing_zeros())
+    "{opening} somewhere between air ratios of {low} and {high}, where some flames are unknown."
+  }
 }
 
 // Returns the names of the gases that are worth a column, and of the rest.
@@ -55,17 +103,7 @@ fn places_needed(ratio: Ratio) -> Int {
   decimals?.size else 0
 }
 
-fn cells(run: Run, places: Int, shown: [Text]) -> List<Text> {
-  exact = run.ratio.text()
-  var row: List<Text> = [
-    exact[..exact.size - (Ratio.places - max(places, 1))],
-    run.air_moles.to_fixed(3),
-  ]
-  found = run.flame() else return row
-  row
-    + [found.kelvin.to_fixed(1), soot_cell(found)]
-    + shown.map(name => percent(found, name).to_fixed(3))
-}
+fn ratio_text(ratio: Ratio, places: Int) -> Text { sweep.to_float(ratio).to_fixed(places) }
 
 // Stable soot never looks like none.
 fn soot_cell(found: Flame) -> Text {

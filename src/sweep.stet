@@ -6,6 +6,8 @@ import ./species { Species }
 // A decimal, so that steps of 0.1 land exactly on the last ratio.
 pub type Ratio = Decimal(6)
 
+pub fn to_float(ratio: Ratio) -> F64 { F64(ratio.units) / 1e6 }
+
 pub type Outcome = burns(Flame) | unsolved(NoFlame)
 pub data Run { ratio: Ratio, air_moles: F64, outcome: Outcome }
 
@@ -17,7 +19,7 @@ pub fn ratios(first: Ratio, last: Ratio, step: Ratio) -> List<Ratio> {
 }
 
 pub fn run(known: [Species], setup: Burner, ratio: Ratio) -> Run {
-  air_ratio = F64(ratio.units) / 1e6
+  air_ratio = to_float(ratio)
   Run { ratio, air_moles: setup.air_moles(air_ratio), outcome: burn(known, setup, air_ratio) }
 }
 

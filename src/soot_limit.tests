@@ -1,0 +1,35 @@
+import ./samples
+
+fn limits(known: [Species], fuel: Str, ratios: [Ratio]) -> List<SootLimit> {
+  setup = samples.burner_of(fuel)
+  find_all(known, setup, ratios.map(ratio => sweep.run(known, setup, ratio)))
+}
+
+// A separate program, which used Gordon and McBride's method, put it at 0.30425 and 973.95 K.
+test "methane's limit doesn't depend on the rows around it" {
+  (rich, lean): (Ratio, Ratio) = each((0.3, 0.4), (0.01, 50))
+  [limit] = limits(samples.all(), "CH4", [rich, lean]) else panic("there's one limit")
+  expect limit.is_exact() and limit.less_air.has_soot and not limit.more_air.has_soot
+  expect 0.3042 < limit.less_air.ratio < 0.3043
+  expect (limit.less_air.kelvin - 973.95).abs() < 0.5
+}
+
+// In a hot flame, each oxygen atom keeps one carbon atom as CO. For acetylene, that's a ratio of
+// 0.4.
+test "a hot flame soots once it has more carbon than oxygen" {
+  [limit] = limits(samples.only("N2 O2 CO2 H2O CO H2 H C(s)"), "C2H2", [0.3, 0.5, 1])
+    else panic("there's one limit")
+  expect 0.4 <= limit.less_air.ratio < 0.4001
+}
+
+test "there's no limit if the rows agree" {
+  expect limits(samples.all(), "CH4", [0.1, 0.2]).is_empty()
+  expect limits(samples.all(), each("CH4", "H2"), [0.4, 1]).is_empty()
+}
+
+test "the search stops where the flame is out of range" {
+  var known = samples.all()
+  known[0].rows = known[0].rows.filter(row => row.kelvin <= 2000.0)
+  [limit] = limits(known, "CH4", [0.2, 1, 1.8]) else panic("there's one limit")
+  expect (limit.less_air.ratio, limit.more_air.ratio) == (0.2, 1.8) and not limit.is_exact()
+}
