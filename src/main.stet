@@ -24,6 +24,7 @@ data Options {
   first: AirRatio = 0.2,  // the first air ratio, where 1 is just enough air to burn the fuel
   last: AirRatio = 2,  // the last air ratio
   step: AirRatio = 0.1,  // the step between air ratios
+  csv: Bool,  // print CSV, with every gas and more digits
 } where first <= last, "--from is above --to"
 
 Options is cli.Cli {
@@ -70,9 +71,13 @@ fn run(options: Options) -> Bool {
     is_soot_unknown: setup.supplies("C") and not known.any(one => one.role == :soot),
   }
 
-  output = report.text(results)
+  output = if options.csv { report.csv_text(results) } else { report.text(results) }
   io.with_stdout(add => add(output)) catch e {
     fail Failure.write_failed("the output is incomplete: {e.text()}")
+  }
+
+  if options.csv {
+    for note in report.soot_notes(results) { io.print_error(note) }
   }
 
   results.runs.all(one => one.outcome is :burns(_))

@@ -85,6 +85,23 @@ test "the note on soot" with scenarios {
   })
 }
 
+test "CSV has a cell in every column, and its notes go to standard error" with scenarios {
+  expected = """
+    air_ratio,air_mol,status,T_K,soot_mol,gas_mol,O2,H2O,H2,OH,H,O
+    1,5.000000e-01,"out of range: above 3500 K, where the table ends for O2",,,,,,,,,
+    3,1.500000e+00,ok,2929.085,0.000000e+00,2.038653e+00,4.759157e-01,4.622353e-01,3.324457e-03,4.888956e-02,1.031052e-03,8.603898e-03
+
+    """
+  with_tool(() => {
+    expect run_command("table --fuel H2 --air O2 --pressure 50 --from 1 --to 3 --step 2 --csv")
+      == CommandResult {
+        exit_code: 1,
+        stdout: expected,
+        stderr: "Soot isn't stable in any of these flames.\n",
+      }
+  })
+}
+
 test "bad input is refused before anything is printed" with scenarios {
   with_tool(() => {
     write_file("bad", "species,role,T_K,H_kJ_mol,S_J_mol_K\nC02,gas,300,-393,214\n")

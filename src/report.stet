@@ -1,4 +1,6 @@
-// Lays out the results for a person to read.
+// Lays out the results, for a person to read or as CSV.
+import csv
+import printf
 import unicode
 import ./flame { Flame }
 import ./soot_limit { SootLimit }
@@ -21,6 +23,36 @@ pub fn text(results: Results) -> Text {
   }
 
   "{grid(results, shown)}\n{notes.join("\n")}\n"
+}
+
+// Has every possible gas, as a mole fraction. A number that isn't known is left blank.
+pub fn csv_text(results: Results) -> Text {
+  gases = first_flame(results.runs)?.gases.map(gas => gas.name) else List<Text>()
+  header: List<Text> = ["air_ratio", "air_mol", "status", "T_K", "soot_mol", "gas_mol"] + gases
+  var out = csv.Writer.for_programs(',', line_ending: :lf)
+  out.write_row(header)
+  for run in results.runs {
+    var row: List<Text> = [run.ratio.text().without_trailing_zeros(), scientific(run.air_moles)]
+    match run.outcome {
+      :unsolved(why) => row.push("{why}")
+      :burns(found) => {
+        soot = if results.is_soot_unknown { "" } else { scientific(found.soot_moles) }
+        row.append(["ok", found.kelvin.to_fixed(3), soot, scientific(found.gas_moles())])
+        for name in gases { row.push(scientific(found.fraction(name))) }
+      }
+    }
+
+    row.grow_to(header.size, "")
+    out.write_row(row)
+  }
+
+  out.take_text()
+}
+
+fn scientific(value: F64) -> Text { printf.format_double(value, 'e', 6) }
+
+fn first_flame(runs: [Run]) -> read Flame? {
+  runs.first_where(run => run.flame() is not none)?.flame()
 }
 
 fn grid(results: Results, shown: [Text]) -> Text {
@@ -52,14 +84,14 @@ fn grid(results: Results, shown: [Text]) -> Text {
   lines
 }
 
-fn soot_notes(results: Results) -> List<Text> {
+pub fn soot_notes(results: Results) -> List<Text> {
   if results.is_soot_unknown { return ["Soot wasn't considered, since the table has none."] }
   if not results.soot_limits.is_empty() {
     return results.soot_limits.map(limit => limit_note(limit))
   }
 
   // With no limit, every flame is like the first.
-  first = results.runs.first_where(run => run.flame() is not none)?.flame() else return []
+  first = first_flame(results.runs) else return []
   if first.has_soot() {
     ["Soot is stable in all of these flames."]
   } else {
