@@ -78,6 +78,15 @@ pub fn solve(known: [Species], feed: Stream, bar: F64) -> Flame {
     }
   }
 
+  // The flame's temperature is within the rows of every product that it could have.
+  claim if succeeds {
+    every one in known {
+      if one.role != :inlet and products.is_made_of(one, feed.atoms) {
+        one.rows[0].kelvin <= result.kelvin <= one.rows[one.rows.size - 1].kelvin
+      }
+    }
+  }
+
   possible = products.possible(known, feed.atoms)
   chemistry = Chemistry {
     elements: feed.atoms.keys(),
@@ -118,6 +127,7 @@ fn Chemistry.counts(self, one: Species) -> List<Int> {
 // between them, with no need to look beyond.
 fn Chemistry.balance_energy(self, start: Limit, end: Limit) -> (F64, Mixture) {
   claim if succeeds { @surplus(result.0, result.1).abs() <= energy_tolerance }
+  claim if succeeds and start.kelvin <= end.kelvin { start.kelvin <= result.0 <= end.kelvin }
 
   low = Point { x: start.kelvin, y: @surplus_at(start.kelvin) }
   if low.y > search_tolerance { fail NoFlame.too_cold(start) }

@@ -30,6 +30,9 @@ pub data Limit { kelvin: F64, name: Text }
 // temperatures, the first limit is above the second.
 pub fn shared_range(products: [Species]) -> (Limit, Limit) {
   require products.size > 0
+  claim every one in products {
+    one.coldest() <= result.0.kelvin and result.1.kelvin <= one.hottest()
+  }
 
   starts_last = products.max_by(one => one.coldest()) else panic("there's a product")
   ends_first = products.min_by(one => one.hottest()) else panic("there's a product")

@@ -7,12 +7,16 @@ pub data Point { x: F64, y: F64 }
 //
 // This is the Illinois form of false position, which bisects whenever that makes slow progress.
 pub fn find<E>(low: Point, high: Point, tolerance: F64, f: fn(F64) -> F64 fails E) -> F64 {
+  claim if succeeds and low.x <= high.x { low.x <= result <= high.x }
+
   if low.y.abs() <= tolerance { return low.x }
   if high.y.abs() <= tolerance { return high.x }
 
   var below = low, above = high, was_below: Bool? = none
   var width_to_beat = (high.x - low.x) / 2.0, slow_steps = 0
   loop {
+    invariant if low.x <= high.x { low.x <= below.x <= above.x <= high.x }
+
     width = above.x - below.x
     var x = below.x + width * below.y / (below.y - above.y)
     if slow_steps >= 3 or not (below.x < x < above.x) { x = below.x + width / 2.0 }
