@@ -1,0 +1,36 @@
+#!/bin/sh
+# Runs the built program, $PROGRAM, on a fine sweep and on a large table. An exit code of 0 means
+# that every row had a flame.
+set -eu
+
+sample="$(dirname "$0")/../examples/properties.csv"
+
+# What's printed still holds the fuel's one mole of carbon, and soot stops where the note says.
+"$PROGRAM" "$sample" --fuel CH4 --from 0.001 --to 5 --step 0.001 --csv > sweep.csv 2> notes
+grep -qF 'soot becomes stable at an air ratio of 0.3043' notes
+awk -F, '
+  NR == 1 { for (i = 1; i <= NF; i++) at[$i] = i; next }
+  {
+    soot = $at["soot_mol"] + 0
+    in_gas = $at["CO2"] + $at["CO"] + $at["CH4"] + 2 * $at["C2H2"] + $at["HCN"]
+    carbon = soot + $at["gas_mol"] * in_gas
+    if (carbon < 0.999998 || carbon > 1.000002 || (soot > 0) != ($1 < 0.3043)) { print; bad = 1 }
+  }
+  END { exit bad || NR != 5001 }
+' sweep.csv
+
+# The sample table with 2,000 made-up compounds, which is about the size of NASA's database.
+cp "$sample" large.csv
+awk 'BEGIN {
+  for (c = 1; c <= 10; c++) for (h = 1; h <= 10; h++) for (o = 1; o <= 5; o++) for (n = 1; n <= 4; n++) {
+    atoms = c + h + o + n
+    capacity = 12 + 9 * atoms
+    for (t = 200; t <= 3600; t += 100) {
+      enthalpy = 70 * c - 10 * h - 90 * o + 60 * n + capacity * (t - 300) / 1000
+      entropy = 170 + 12 * atoms + capacity * log(t / 300)
+      printf "C%dH%dO%dN%d,gas,%d,%.3f,%.3f\n", c, h, o, n, t, enthalpy, entropy
+    }
+  }
+}' >> large.csv
+"$PROGRAM" large.csv --fuel CH4 --csv > wide.csv 2> notes
+awk -F, 'NF != 2020 { bad = 1 } END { exit bad || NR != 20 }' wide.csv
