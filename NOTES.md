@@ -18,3 +18,22 @@
 5. The exhaust holds the same energy as the inlets did.
 6. No other mixture of my products has a lower free energy at that temperature.
 7. I'm told of soot where it's stable, and only there.
+
+## Other rules that a user would notice
+- An air ratio of 1 has the oxygen to make CO2, H2O and SO2. Other elements count as needing none,
+  though they still react. A fuel that needs no oxygen, or air with none to spare, is refused.
+- Air ratios are above 0 and have at most 6 decimal places. The last row is the last step that
+  doesn't pass `--to`.
+- A species with 0 parts in a blend supplies nothing, and one with no number has 1 part.
+- A count is a whole number with no leading 0, so `C02` and `CH1.8` are refused (write `C5H9`).
+  So are symbols that aren't in the periodic table, charges, square brackets, a total over
+  2^63 - 1, and parentheses nested 1,000 deep.
+- Soot is the only product that isn't a gas. Water never condenses, and there's no ash.
+- Soot under one ten-billionth of the carbon counts as none.
+- Soot's limit is looked for only between rows that differ, so a sooty band that lies wholly between
+  two rows, or outside the range, isn't reported.
+- If carbon is supplied and the table has no soot, its column has `?` (blank in CSV), with a note.
+- A table is refused if a species' enthalpy or entropy falls as it warms, or if a product's two rise
+  out of step by more than a factor of 2, which usually means the wrong units.
+- If the table's products can't hold the atoms, as with a rich flame and no CO or H2, the row says so.
+- In a cool flame with exactly enough air, fractions under about 1e-10 only mean "a trace".
