@@ -1,3 +1,5 @@
+import ./flame { NoFlame }
+import ./property_table
 import ./samples
 
 test "an air ratio of 1 is just enough to burn the fuel" {
@@ -9,6 +11,48 @@ test "an air ratio of 1 is just enough to burn the fuel" {
     ("CO,N2", 0.25),
   )
   expect samples.burner_of(fuel).air_moles(1.0).is_near(oxygen / 0.21, 1e-12)
+}
+
+// The only products are the burnt ones and oxygen, so too little air leaves atoms with no place.
+const burnt_products = """
+  species,role,T_K,H_kJ_mol,S_J_mol_K
+  CO2,gas,200,-397,200
+  CO2,gas,9000,130,430
+  H2O,gas,200,-245,175
+  H2O,gas,9000,195,365
+  SO2,gas,200,-300,233
+  SO2,gas,9000,185,442
+  N2,gas,200,-3,180
+  N2,gas,9000,305,313
+  O2,gas,200,-3,193
+  O2,gas,9000,325,335
+  H2S,inlet,300,-20.6,
+  CS2,inlet,300,116.7,
+  COS,inlet,300,-138.4,
+  S8(s),inlet,300,0,
+  CH3SH,inlet,300,-22.9,
+  CH3NO2(l),inlet,300,-112.6,
+  """
+
+test "an air ratio of 1 turns sulfur into SO2, with no oxygen missing or left over" {
+  (fuel, sulfur) =
+    each(("H2S", 1.0), ("CS2", 2.0), ("COS", 1.0), ("S8(s)", 8.0), ("CH3SH:1,CH3NO2(l):3", 0.25))
+  known = property_table.parse(burnt_products)
+  setup = Burner(
+    inlet.read_blend(known, fuel, 300.0),
+    inlet.read_blend(known, each("O2:21,N2:79", "O2:2,SO2:0,CO2:3,H2O:3"), 300.0),
+    1.0,
+  )
+  found = flame.solve(known, setup.feed(1.0), 1.0)
+  expect (found.fraction("SO2") * found.gas_moles() - sulfur).abs() < 1e-8
+  expect found.fraction("O2") < 1e-9
+  expect flame.solve(known, setup.feed(0.999999), 1.0) fails NoFlame.no_room_for(_)
+}
+
+test "either inlet can supply an element" {
+  setup = samples.burner_of("H2:1,NH3:1,Ar:0", "O2,CO2")
+  expect ["H", "N", "O", "C"].all(symbol => setup.supplies(symbol))
+  expect not setup.supplies(each("Ar", "S"))
 }
 
 test "the feed has the atoms and the enthalpy of both inlets" {

@@ -3,10 +3,13 @@ import tasks
 import server/scenarios { CommandResult, run_command, start_command, write_file }
 import ./samples
 
-// Runs a test's commands on a machine where the sample table is in the file "table".
+// Runs a test's commands on a machine where the sample table is in the file "table", and the same
+// without its soot is in "no-soot".
 fn with_tool(scene: fn()) {
   scenarios.run(main, autostart: false, () => {
     write_file("table", samples.table_bytes)
+    rows = samples.table_bytes.utf8_lossy().lines().map(line => "{line}")
+    write_file("no-soot", rows.filter(row => not row.starts_with("C(s)")).join("\n"))
     scene()
   })
 }
@@ -66,8 +69,6 @@ test "a row that's out of range has no numbers, and the others are still printed
 
 test "the note on soot" with scenarios {
   with_tool(() => {
-    rows = samples.table_bytes.utf8_lossy().lines().map(line => "{line}")
-    write_file("no-soot", rows.filter(row => not row.starts_with("C(s)")).join("\n"))
     expect run_command("table --fuel CH4 --to 0.3").stdout
       .contains("\nSoot is stable in all of these")
     expect run_command("table --fuel CH4 --from 1").stdout
@@ -82,6 +83,32 @@ test "the note on soot" with scenarios {
       "table --fuel C2H2 --air O2 --pressure 5 --from 0.1 --to 5 --step 0.7"
     ).stdout
       .contains("As the air is cut, soot becomes stable somewhere between air ratios of 0.1 and")
+  })
+}
+
+// Returns one cell of the first row below the header.
+fn csv_cell(output: Str, column: Str) -> Text {
+  [header, row, ..] = output.lines() else panic("there's no row")
+  at = header.split(',').list().find(column) else panic("there's no {column}")
+  "{row.split(',').list()[at]}"
+}
+
+test "soot is unknown, and not 0, if either inlet has carbon and the table has no soot"
+    with scenarios {
+  note = "Soot wasn't considered, since the table has none.\n"
+  with_tool(() => {
+    for inlets in ["--fuel CH4", "--fuel H2 --air O2,CO2"] {
+      command = "no-soot {inlets} --to 0.2"
+      printed = run_command(command).stdout
+      expect printed.lines()[2].words().get(3) == "?" and printed.contains("\n\n{note}")
+
+      result = run_command("{command} --csv")
+      expect (csv_cell(result.stdout, "status"), csv_cell(result.stdout, "soot_mol")) == ("ok", "")
+      expect (result.exit_code, result.stderr) == (0, note)
+    }
+
+    carbon_free = run_command("no-soot --fuel H2 --air O2,CO2:0 --to 0.2 --csv")
+    expect csv_cell(carbon_free.stdout, "soot_mol") == "0.000000e+00"
   })
 }
 
