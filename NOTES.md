@@ -22,6 +22,7 @@
 ## Other rules that a user would notice
 - An air ratio of 1 has the oxygen to make CO2, H2O and SO2. Other elements count as needing none,
   though they still react. A fuel that needs no oxygen, or air with none to spare, is refused.
+  That includes a blend whose own fuel and oxygen cancel to within one part in 10^13.
 - Air ratios are above 0 and have at most 6 decimal places. The last row is the last step that
   doesn't pass `--to`.
 - A species with 0 parts in a blend supplies nothing, and one with no number has 1 part.

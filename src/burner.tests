@@ -65,3 +65,30 @@ test "there has to be something to burn, and oxygen to burn it" {
   expect samples.burner_of(each("N2", "CO2:1,H2O:2", "O2")) fails BadBurner.nothing_to_burn
   expect samples.burner_of("CH4", each("N2", "H2O", "H2")) fails BadBurner.no_oxygen
 }
+
+// Shares such as a sixth are rounded, so these blends' demands don't cancel exactly as floats.
+test "a blend with exactly its own oxygen is neither a fuel nor air" {
+  blend = each("C3H8:1,O2:5", "C2H6:2,O2:7,N2:26", "CH4:0.1,H2:0.2,O2:0.3")
+  expect samples.burner_of(blend) fails BadBurner.nothing_to_burn
+  expect samples.burner_of("CH4", blend) fails BadBurner.no_oxygen
+}
+
+type Parts = Int where 1 <= it <= 1000
+
+test "a millionth of a part either way makes such a blend a fuel or air" (
+  propane: Parts,
+  hydrogen: Parts,
+  nitrogen: Parts,
+) {
+  rest = "C3H8:{propane},H2:{2 * hydrogen},N2:{nitrogen}"
+  oxygen = 5 * propane + hydrogen
+  (rich, exact, lean) =
+    ("{rest},O2:{oxygen - 1}.999999", "{rest},O2:{oxygen}", "{rest},O2:{oxygen}.000001")
+  expect samples.burner_of(rich, lean) succeeds
+  expect samples.burner_of(exact, lean) fails BadBurner.nothing_to_burn
+  expect samples.burner_of(rich, exact) fails BadBurner.no_oxygen
+}
+
+test "a trace of fuel or oxygen isn't taken for rounding" {
+  expect samples.burner_of("N2:1,CH4:1e-30", "N2:1,O2:1e-30").air_moles(1.0).is_near(2.0, 1e-12)
+}

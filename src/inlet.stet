@@ -9,6 +9,9 @@ pub data Stream {
   oxygen_demand: F64 = 0.0,  // moles of O2 that would burn it, negative if it has oxygen to spare
 }
 
+// Demands that cancel on paper may leave this share of themselves, since the parts are rounded.
+const rounding = 1e-13
+
 pub data BadInlet { message: Text }
 
 fn refuse(message: Str) -> never { fail BadInlet { message } }
@@ -30,12 +33,17 @@ pub fn read_blend(known: [Species], blend: Str, kelvin: F64) -> Stream {
   if total == 0.0 { refuse("every species has 0 parts") }
   if not total.is_finite() { refuse("the parts are too large to add up") }
 
-  var stream = Stream {}
+  var stream = Stream {}, gross_demand = 0.0
   for (name, parts) in shares {
     found = look_up(known, name)
-    if parts > 0.0 { stream.add(one_mole(found, kelvin), parts / total) }
+    if parts > 0.0 {
+      mole = one_mole(found, kelvin)
+      stream.add(mole, parts / total)
+      gross_demand += mole.oxygen_demand.abs() * (parts / total)
+    }
   }
 
+  if stream.oxygen_demand.abs() <= rounding * gross_demand { stream.oxygen_demand = 0.0 }
   stream
 }
 
