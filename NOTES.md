@@ -37,4 +37,5 @@
 - A table is refused if a species' enthalpy or entropy falls as it warms, or if a product's two rise
   out of step by more than a factor of 2, which usually means the wrong units.
 - If the table's products can't hold the atoms, as with a rich flame and no CO or H2, the row says so.
+- If an element's amount is too small for a float, under about 1e-323 mol, the row says so.
 - In a cool flame with exactly enough air, fractions under about 1e-10 only mean "a trace".

@@ -33,6 +33,7 @@ pub type NoFlame =
   | no_shared_range(Limit, Limit)
   | no_room_for(Text)
   | too_much_air
+  | too_little(Text)
   | not_converged
 
 NoFlame is Shown {
@@ -45,6 +46,7 @@ NoFlame is Shown {
         "out of range: the table ends for {end.name} before it starts for {start.name}"
       :no_room_for(symbol) => "no mixture of the table's products can hold all of the {symbol}"
       :too_much_air => "the amount of air is too large to compute with"
+      :too_little(symbol) => "the amount of {symbol} is too small to compute with"
       :not_converged => "the search found no mixture that passes the checks"
     }
   }
@@ -114,6 +116,10 @@ pub fn solve(known: [Species], feed: Stream, bar: F64) -> Flame {
 
 fn Chemistry.check_room(self, possible: [Species]) {
   if not math.sum(@supply).is_finite() { fail NoFlame.too_much_air }
+  if @supply.find_where(moles => moles <= 0.0) is some(element) {
+    fail NoFlame.too_little(@elements[element])
+  }
+
   if capacity.leftover_element(@supply, possible.map(one => @counts(one))) is some(element) {
     fail NoFlame.no_room_for(@elements[element])
   }

@@ -16,11 +16,10 @@ pub data BadInlet { message: Text }
 
 fn refuse(message: Str) -> never { fail BadInlet { message } }
 
-// Mixes in `moles` of a stream that's given per mole.
+// Mixes in `moles` of a stream that's given per mole. An element keeps its entry even if its amount
+// rounds to 0, or its products would be left out with no word said.
 pub fn Stream.add(edit self, other: Stream, moles: F64) {
-  for symbol, amount in other.atoms {
-    if amount * moles > 0.0 { @atoms.get_or_insert(symbol, 0.0) += amount * moles }
-  }
+  for symbol, amount in other.atoms { @atoms.get_or_insert(symbol, 0.0) += amount * moles }
 
   @enthalpy += other.enthalpy * moles
   @oxygen_demand += other.oxygen_demand * moles

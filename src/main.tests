@@ -129,6 +129,15 @@ test "CSV has a cell in every column, and its notes go to standard error" with s
   })
 }
 
+// The columns come from the first flame, so every flame has to have the same gases.
+test "CSV has a gas even if there's too little of it for the first row" with scenarios {
+  with_tool(() => {
+    result = run_command("table --fuel CH4 --air O2,Ar:1e-320 --from 0.000001 --step 1 --csv")
+    expect csv_cell(result.stdout, "status") == "the amount of Ar is too small to compute with"
+    expect csv_cell(result.stdout, "Ar") == "" and result.exit_code == 1
+  })
+}
+
 test "bad input is refused before anything is printed" with scenarios {
   with_tool(() => {
     write_file("bad", "species,role,T_K,H_kJ_mol,S_J_mol_K\nC02,gas,300,-393,214\n")
