@@ -7,9 +7,14 @@ pub table BadBurner | message: Str {
 }
 
 // Each stream is one mole.
-pub type Burner { fuel: Stream, air: Stream, pub readonly bar: F64 }
+pub type Burner { pub readonly fuel: Stream, pub readonly air: Stream, pub readonly bar: F64 }
 
 pub fn Burner.new(fuel: Stream, air: Stream, bar: F64) -> Burner {
+  claim succeeds == (air.oxygen_demand < 0.0 < fuel.oxygen_demand)
+  claim if succeeds {
+    identical((result.fuel, result.air, result.bar), (fuel, air, bar))
+  }
+
   if not (fuel.oxygen_demand > 0.0) { fail BadBurner.nothing_to_burn }
   if not (air.oxygen_demand < 0.0) { fail BadBurner.no_oxygen }
   Burner { fuel, air, bar }
@@ -22,11 +27,15 @@ pub fn Burner.air_moles(self, air_ratio: F64) -> F64 {
 
 // One mole of fuel with its air.
 pub fn Burner.feed(self, air_ratio: F64) -> Stream {
+  claim inlet.is_mix(result, @fuel, @air, @air_moles(air_ratio))
+
   var feed = copy @fuel
   feed.add(@air, @air_moles(air_ratio))
   feed
 }
 
 pub fn Burner.supplies(self, symbol: Text) -> Bool {
+  claim every air_ratio: F64 { result == @feed(air_ratio).atoms.has(symbol) }
+
   @fuel.atoms.has(symbol) or @air.atoms.has(symbol)
 }
