@@ -31,6 +31,7 @@ pub fn solve(problem: Problem) -> Mixture {
 
 // Checks that no amount is negative, and that each element is kept to one part in a billion.
 pub fn conserves_atoms(problem: Problem, mixture: Mixture) -> Bool {
+  if mixture.gas_moles.size != problem.gases.size { return false }
   if not (mixture.soot_moles >= 0.0 and mixture.gas_moles.all(moles => moles >= 0.0)) {
     return false
   }
@@ -42,7 +43,16 @@ pub fn conserves_atoms(problem: Problem, mixture: Mixture) -> Bool {
 }
 
 fn in_gas(problem: Problem, gas_moles: [F64], element: Size) -> F64 {
-  math.sum_of_pairs(problem.gases, gas_moles, (gas, moles) => gas.atoms[element] * moles)
+  claim identical(
+    result,
+    range_list(0, problem.gases.size)
+      .map(i => problem.gases[i].atoms[element] * gas_moles[i])
+      .sum(),
+  )
+
+  var held = 0.0
+  for i, gas in problem.gases { held += gas.atoms[element] * gas_moles[i] }
+  held
 }
 
 // Checks that the chemical potential of whatever is present is the sum of its atoms' potentials,

@@ -1,8 +1,11 @@
 // Finds the temperature at which the equilibrium exhaust holds the same energy as the feed.
+part proofs/flame
+
 import math
 import ./capacity
 import ./equilibrium { Mixture, Problem, Soot }
 import ./inlet { Stream }
+import ./laws
 import ./products { Limit }
 import ./root { Point }
 import ./species { Properties, Species }
@@ -54,13 +57,17 @@ NoFlame is Shown {
 
 // A feed and what it can become. `elements` gives the order of `supply`, and of each gas's atoms.
 type Chemistry {
+  known: [Species],
+  feed: read Stream,
   elements: List<Text>,
   supply: List<F64>,
-  enthalpy: F64,
   bar: F64,
   gases: List<Species>,
   soot: Species?,
 }
+  claim identical(@elements, @feed.atoms.keys()) and identical(@supply, @feed.atoms.values())
+  claim identical(@gases, laws.gases_for(@known, @feed))
+  claim identical(@soot, laws.soot_for(@known, @feed))
 
 pub fn solve(known: [Species], feed: Stream, bar: F64) -> Flame {
   // The exhaust has a gas only if all of its elements were supplied, and has every such gas.
@@ -89,11 +96,16 @@ pub fn solve(known: [Species], feed: Stream, bar: F64) -> Flame {
     }
   }
 
+  // Every atom that goes in comes out.
+  claim if succeeds { laws.keeps_atoms(result, known, feed) }
+
   possible = products.possible(known, feed.atoms)
+  proof filter_twice(known, feed)
   chemistry = Chemistry {
+    known,
+    feed,
     elements: feed.atoms.keys(),
     supply: feed.atoms.values(),
-    enthalpy: feed.enthalpy,
     bar,
     gases: possible.filter(one => one.role == :gas),
     soot: possible.first_where(one => one.role == :soot),
@@ -103,15 +115,7 @@ pub fn solve(known: [Species], feed: Stream, bar: F64) -> Flame {
   (start, end) = products.shared_range(possible)
   if start.kelvin > end.kelvin { fail NoFlame.no_shared_range(start, end) }
 
-  (kelvin, mixture) = chemistry.balance_energy(start, end) catch NotConverged(_) {
-    fail NoFlame.not_converged
-  }
-
-  gases = List.filled_by(chemistry.gases.size, gas => {
-    Amount { name: chemistry.gases[gas].name, moles: mixture.gas_moles[gas] }
-  })
-
-  Flame { kelvin, gases, soot_moles: mixture.soot_moles }
+  chemistry.balance_energy(start, end) catch NotConverged(_) { fail NoFlame.not_converged }
 }
 
 fn Chemistry.check_room(self, possible: [Species]) {
@@ -131,40 +135,74 @@ fn Chemistry.counts(self, one: Species) -> List<Int> {
 
 // The exhaust's enthalpy rises with its temperature, so the two limits show whether the flame lies
 // between them, with no need to look beyond.
-fn Chemistry.balance_energy(self, start: Limit, end: Limit) -> (F64, Mixture) {
-  claim if succeeds { @surplus(result.0, result.1).abs() <= energy_tolerance }
-  claim if succeeds and start.kelvin <= end.kelvin { start.kelvin <= result.0 <= end.kelvin }
+fn Chemistry.balance_energy(self, start: Limit, end: Limit) -> Flame {
+  claim if succeeds { laws.keeps_atoms(result, @known, @feed) }
+  claim if succeeds { @surplus(result).abs() <= energy_tolerance }
+  claim if succeeds and start.kelvin <= end.kelvin { start.kelvin <= result.kelvin <= end.kelvin }
 
-  low = Point { x: start.kelvin, y: @surplus_at(start.kelvin) }
+  low = Point { x: start.kelvin, y: @surplus(@exhaust_at(start.kelvin)) }
   if low.y > search_tolerance { fail NoFlame.too_cold(start) }
-  high = Point { x: end.kelvin, y: @surplus_at(end.kelvin) }
+  high = Point { x: end.kelvin, y: @surplus(@exhaust_at(end.kelvin)) }
   if high.y < -search_tolerance { fail NoFlame.too_hot(end) }
 
-  kelvin = root.find(low, high, search_tolerance, x => @surplus_at(x))
-  mixture = equilibrium.solve(@problem_at(kelvin))
-  if not (@surplus(kelvin, mixture).abs() <= energy_tolerance) { fail NotConverged {} }
-  (kelvin, mixture)
+  found = @exhaust_at(root.find(low, high, search_tolerance, x => @surplus(@exhaust_at(x))))
+  if not (@surplus(found).abs() <= energy_tolerance) { fail NotConverged {} }
+  found
 }
 
-fn Chemistry.surplus_at(self, kelvin: F64) -> F64 {
-  @surplus(kelvin, equilibrium.solve(@problem_at(kelvin)))
+// The equilibrium at this temperature, whatever energy it holds.
+fn Chemistry.exhaust_at(self, kelvin: F64) -> Flame {
+  claim if succeeds {
+    identical(result.kelvin, kelvin) and laws.keeps_atoms(result, @known, @feed)
+  }
+
+  problem = @problem_at(kelvin)
+  mixture = equilibrium.solve(problem)
+  gases = List.filled_by(@gases.size, gas => {
+    Amount { name: @gases[gas].name, moles: mixture.gas_moles[gas] }
+  })
+
+  exhaust = Flame { kelvin, gases, soot_moles: mixture.soot_moles }
+  prove every element, symbol in @elements {
+    identical(
+      range_list(0, @gases.size)
+        .map(i => F64(@gases[i].formula.count(symbol)) * exhaust.gases[i].moles),
+      range_list(0, @gases.size).map(i => problem.gases[i].atoms[element] * mixture.gas_moles[i]),
+    )
+  }
+
+  prove every element, symbol in @elements {
+    (problem.soot?.carbon == element) == (symbol == "C" and @soot is not none)
+  }
+
+  exhaust
 }
 
-// How far the mixture's enthalpy is above the feed's, in joules for each mole of atoms.
-fn Chemistry.surplus(self, kelvin: F64, mixture: Mixture) -> F64 {
-  var enthalpy = math.sum_of_pairs(@gases, mixture.gas_moles, (gas, moles) => {
-    moles * properties(gas, kelvin).enthalpy
+// How far the exhaust's enthalpy is above the feed's, in joules for each mole of atoms.
+fn Chemistry.surplus(self, exhaust: Flame) -> F64 {
+  var enthalpy = math.sum_of_pairs(@gases, exhaust.gases, (gas, amount) => {
+    amount.moles * properties(gas, exhaust.kelvin).enthalpy
   })
 
   if @soot is some(soot) {
-    enthalpy += mixture.soot_moles * properties(soot, kelvin).enthalpy
+    enthalpy += exhaust.soot_moles * properties(soot, exhaust.kelvin).enthalpy
   }
 
-  (enthalpy - @enthalpy) / math.sum(@supply)
+  (enthalpy - @feed.enthalpy) / math.sum(@supply)
 }
 
 // Pressure raises a gas's free energy from its value at 1 bar, and hardly affects a solid's.
 fn Chemistry.problem_at(self, kelvin: F64) -> Problem {
+  claim identical(result.supply, @supply) and result.gases.size == @gases.size
+  claim every i, gas in @gases {
+    result.gases[i].atoms.size == @elements.size and every element, symbol in @elements {
+      identical(result.gases[i].atoms[element], F64(gas.formula.count(symbol)))
+    }
+  }
+
+  claim (result.soot is none) == (@soot is none)
+  claim if result.soot is some(soot) { @elements.get(soot.carbon) == "C" }
+
   Problem {
     supply: @supply,
     gases: @gases.map(gas => Gas {

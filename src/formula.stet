@@ -59,7 +59,11 @@ spec fn atoms_in(part: Part, wanted: Text) -> Int {
 // The number of atoms of each element, by its symbol. An element that's absent has no entry.
 pub type Formula { pub readonly atoms: Map<Text, Count> }
 
-pub fn Formula.count(self, symbol: Text) -> Int { @atoms.get(symbol) else 0 }
+pub fn Formula.count(self, symbol: Text) -> Int {
+  claim result == if @atoms.has(symbol) { @atoms[symbol] } else { 0 }
+
+  @atoms.get(symbol) else 0
+}
 
 pub fn parse(text: Str) -> Formula {
   // The counts are those of parts that spell exactly this text.

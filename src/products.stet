@@ -3,6 +3,7 @@ import ./species { Species }
 
 // Returns the gases and soot whose elements are all supplied, in the table's order.
 pub fn possible(known: [Species], supply: Map<Text, F64>) -> List<Species> {
+  claim identical(result, known.filter(one => one.role != :inlet and is_made_of(one, supply)))
   claim every one in result { is_made_of(one, supply) and one.role != :inlet }
   claim every one in result {
     any listed in known { identical(listed, one) }

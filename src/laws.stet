@@ -1,0 +1,45 @@
+// The laws that a flame has to obey, stated from the table and the feed. Only claims use them.
+//
+// They repeat their sums, limits and constants on purpose. If they shared the solver's, one slip
+// would change both the answer and what judges it.
+import ./flame { Flame }
+import ./inlet { Stream }
+import ./products
+import ./species { Properties, Species }
+
+// The gases that this feed could form, in the table's order.
+pub spec fn gases_for(known: [Species], feed: Stream) -> [Species] {
+  known.filter(one => one.role == :gas and products.is_made_of(one, feed.atoms))
+}
+
+pub spec fn soot_for(known: [Species], feed: Stream) -> Species? {
+  known.first_where(one => one.role == :soot and products.is_made_of(one, feed.atoms))
+}
+
+// The exhaust lists each of those gases once, and has soot only if that could form.
+pub spec fn lists_products(exhaust: Flame, known: [Species], feed: Stream) -> Bool {
+  gases = gases_for(known, feed)
+  exhaust.gases.size == gases.size
+    and (every i, gas in gases { exhaust.gases[i].name == gas.name })
+    and (soot_for(known, feed) is not none or exhaust.soot_moles == 0.0)
+}
+
+// No amount is negative, and each element comes out as it went in, to one part in a billion.
+pub spec fn keeps_atoms(exhaust: Flame, known: [Species], feed: Stream) -> Bool {
+  gases = gases_for(known, feed)
+  lists_products(exhaust, known, feed)
+    and exhaust.soot_moles >= 0.0
+    and (every gas in exhaust.gases { gas.moles >= 0.0 })
+    and every symbol, supplied in feed.atoms {
+      in_gas = range_list(0, gases.size)
+        .map(i => F64(gases[i].formula.count(symbol)) * exhaust.gases[i].moles)
+        .sum()
+      in_soot = if symbol == "C" and soot_for(known, feed) is not none {
+        exhaust.soot_moles
+      } else {
+        0.0
+      }
+
+      ((in_gas + in_soot) / supplied - 1.0).abs() <= 1e-9
+    }
+}
