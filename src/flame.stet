@@ -99,6 +99,9 @@ pub fn solve(known: [Species], feed: Stream, bar: F64) -> Flame {
   // Every atom that goes in comes out.
   claim if succeeds { laws.keeps_atoms(result, known, feed) }
 
+  // The exhaust holds the same energy as the feed.
+  claim if succeeds { laws.keeps_energy(result, known, feed) }
+
   possible = products.possible(known, feed.atoms)
   proof filter_twice(known, feed)
   chemistry = Chemistry {
@@ -137,7 +140,7 @@ fn Chemistry.counts(self, one: Species) -> List<Int> {
 // between them, with no need to look beyond.
 fn Chemistry.balance_energy(self, start: Limit, end: Limit) -> Flame {
   claim if succeeds { laws.keeps_atoms(result, @known, @feed) }
-  claim if succeeds { @surplus(result).abs() <= energy_tolerance }
+  claim if succeeds { laws.keeps_energy(result, @known, @feed) }
   claim if succeeds and start.kelvin <= end.kelvin { start.kelvin <= result.kelvin <= end.kelvin }
 
   low = Point { x: start.kelvin, y: @surplus(@exhaust_at(start.kelvin)) }
@@ -180,15 +183,25 @@ fn Chemistry.exhaust_at(self, kelvin: F64) -> Flame {
 
 // How far the exhaust's enthalpy is above the feed's, in joules for each mole of atoms.
 fn Chemistry.surplus(self, exhaust: Flame) -> F64 {
-  var enthalpy = math.sum_of_pairs(@gases, exhaust.gases, (gas, amount) => {
-    amount.moles * properties(gas, exhaust.kelvin).enthalpy
-  })
+  claim identical(result, laws.energy_gained(exhaust, @known, @feed))
+
+  var enthalpy = 0.0
+  for i, gas in @gases {
+    invariant identical(
+      enthalpy,
+      range_list(0, i)
+        .map(k => laws.moles_at(exhaust, k) * laws.tabulated(@gases[k], exhaust.kelvin).enthalpy)
+        .sum(),
+    )
+
+    enthalpy += exhaust.gases[i].moles * properties(gas, exhaust.kelvin).enthalpy
+  }
 
   if @soot is some(soot) {
     enthalpy += exhaust.soot_moles * properties(soot, exhaust.kelvin).enthalpy
   }
 
-  (enthalpy - @feed.enthalpy) / math.sum(@supply)
+  (enthalpy - @feed.enthalpy) / @supply.sum()
 }
 
 // Pressure raises a gas's free energy from its value at 1 bar, and hardly affects a solid's.
@@ -223,5 +236,7 @@ fn free_energy(one: Species, kelvin: F64) -> F64 {
 }
 
 fn properties(one: Species, kelvin: F64) -> Properties {
+  claim identical(result, laws.tabulated(one, kelvin))
+
   one.properties_at(kelvin) else panic("the search stays within every product's rows")
 }

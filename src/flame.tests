@@ -100,6 +100,23 @@ test "an element whose amount rounds to 0 is reported, and not left out" {
   expect burn("CH4", 1e-6, "O2,Ar:1e-300").moles("Ar").is_near(2e-306, 1e-315)
 }
 
+fn argon(joules: F64) -> Stream {
+  Stream { atoms: Map.of_pairs([("Ar", 1.0)]), enthalpy: joules }
+}
+
+// No float lies between the two middle rows, so no temperature has an enthalpy between theirs.
+test "a flame whose energy is off by more than 0.01 J isn't given" {
+  known = property_table.parse("""
+    species,role,T_K,H_kJ_mol,S_J_mol_K
+    Ar,gas,300,0,155
+    Ar,gas,1000,14.5,180
+    Ar,gas,1000.0000000000001,14.501,180
+    Ar,gas,2000,35,194
+    """)
+  expect solve(known, argon(14_500.009), 1.0).kelvin == 1000.0
+  expect solve(known, argon(each(14_500.011, 14_500.5)), 1.0) fails NoFlame.not_converged
+}
+
 // ## A model that checks a flame against the laws, with none of the solver's code
 
 fn atoms_out(flame: Flame, symbol: Str) -> F64 {

@@ -43,3 +43,32 @@ pub spec fn keeps_atoms(exhaust: Flame, known: [Species], feed: Stream) -> Bool 
       ((in_gas + in_soot) / supplied - 1.0).abs() <= 1e-9
     }
 }
+
+// How far the exhaust's enthalpy is above the feed's, in joules for each mole of atoms.
+pub spec fn energy_gained(exhaust: Flame, known: [Species], feed: Stream) -> F64 {
+  gases = gases_for(known, feed)
+  in_gas = range_list(0, gases.size)
+    .map(i => moles_at(exhaust, i) * tabulated(gases[i], exhaust.kelvin).enthalpy)
+    .sum()
+  held = if soot_for(known, feed) is some(soot) {
+    in_gas + exhaust.soot_moles * tabulated(soot, exhaust.kelvin).enthalpy
+  } else {
+    in_gas
+  }
+
+  (held - feed.enthalpy) / feed.atoms.values().sum()
+}
+
+pub spec fn keeps_energy(exhaust: Flame, known: [Species], feed: Stream) -> Bool {
+  energy_gained(exhaust, known, feed).abs() <= 0.01
+}
+
+pub spec fn moles_at(exhaust: Flame, index: Int) -> F64 {
+  exhaust.gases.get(index)?.moles else F64.nan()
+}
+
+// Beyond a species' rows these aren't numbers, so no law holds there.
+pub spec fn tabulated(one: Species, kelvin: F64) -> Properties {
+  opaque
+  one.properties_at(kelvin) else Properties { enthalpy: F64.nan(), entropy: F64.nan() }
+}
