@@ -58,16 +58,30 @@ fn in_gas(problem: Problem, gas_moles: [F64], element: Size) -> F64 {
 // Checks that the chemical potential of whatever is present is the sum of its atoms' potentials,
 // and that absent soot's is no less. Free energy is convex, so no other mixture is then lower.
 pub fn is_lowest(problem: Problem, mixture: Mixture) -> Bool {
-  total = math.sum(mixture.gas_moles)
-  for index, gas in problem.gases {
+  if mixture.potentials.size != problem.supply.size { return false }
+  total = mixture.gas_moles.sum()
+  are_gases_settled = every index, gas in problem.gases {
     fraction = mixture.gas_moles[index] / total
-    expected = (math.dot(gas.atoms, mixture.potentials) - gas.free_energy).exp()
-    if not ((fraction - expected).abs() <= 1e-7 * fraction + 1e-100) { return false }
+    expected = (potential_of(gas, mixture.potentials) - gas.free_energy).exp()
+    (fraction - expected).abs() <= 1e-7 * fraction + 1e-100
   }
+
+  if not are_gases_settled { return false }
 
   soot = problem.soot else return mixture.soot_moles == 0.0
   drive = mixture.potentials[soot.carbon] - soot.free_energy
   drive <= 1e-7 and (mixture.soot_moles == 0.0 or drive >= -1e-7)
+}
+
+fn potential_of(gas: Gas, potentials: [F64]) -> F64 {
+  claim identical(
+    result,
+    range_list(0, potentials.size).map(k => gas.atoms[k] * potentials[k]).sum(),
+  )
+
+  var total = 0.0
+  for k, potential in potentials { total += gas.atoms[k] * potential }
+  total
 }
 
 // Looks for the volume that the gases just fill at the burner's pressure.

@@ -27,6 +27,7 @@ test "the checks refuse wrong answers" {
   expect not is_lowest(problem, Mixture { ..right, gas_moles: [1.00001, 0.99999] })
   expect not is_lowest(problem, Mixture { ..right, gas_moles: [2.0, 0.0] })
   expect not is_lowest(problem, Mixture { ..right, potentials: [each(0.0, 1e9, F64.nan())] })
+  expect not is_lowest(problem, Mixture { ..right, potentials: [] })
 }
 
 // The free energy of a mixture, straight from its definition.

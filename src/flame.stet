@@ -99,6 +99,9 @@ pub fn solve(known: [Species], feed: Stream, bar: F64) -> Flame {
   // Every atom that goes in comes out.
   claim if succeeds { laws.keeps_atoms(result, known, feed) }
 
+  // No other mixture has a lower free energy at that temperature.
+  claim if succeeds { laws.is_equilibrium(result, known, feed, bar) }
+
   // The exhaust holds the same energy as the feed.
   claim if succeeds { laws.keeps_energy(result, known, feed) }
 
@@ -139,7 +142,7 @@ fn Chemistry.counts(self, one: Species) -> List<Int> {
 // The exhaust's enthalpy rises with its temperature, so the two limits show whether the flame lies
 // between them, with no need to look beyond.
 fn Chemistry.balance_energy(self, start: Limit, end: Limit) -> Flame {
-  claim if succeeds { laws.keeps_atoms(result, @known, @feed) }
+  claim if succeeds { laws.is_equilibrium(result, @known, @feed, @bar) }
   claim if succeeds { laws.keeps_energy(result, @known, @feed) }
   claim if succeeds and start.kelvin <= end.kelvin { start.kelvin <= result.kelvin <= end.kelvin }
 
@@ -156,7 +159,7 @@ fn Chemistry.balance_energy(self, start: Limit, end: Limit) -> Flame {
 // The equilibrium at this temperature, whatever energy it holds.
 fn Chemistry.exhaust_at(self, kelvin: F64) -> Flame {
   claim if succeeds {
-    identical(result.kelvin, kelvin) and laws.keeps_atoms(result, @known, @feed)
+    identical(result.kelvin, kelvin) and laws.is_equilibrium(result, @known, @feed, @bar)
   }
 
   problem = @problem_at(kelvin)
@@ -166,18 +169,8 @@ fn Chemistry.exhaust_at(self, kelvin: F64) -> Flame {
   })
 
   exhaust = Flame { kelvin, gases, soot_moles: mixture.soot_moles }
-  prove every element, symbol in @elements {
-    identical(
-      range_list(0, @gases.size)
-        .map(i => F64(@gases[i].formula.count(symbol)) * exhaust.gases[i].moles),
-      range_list(0, @gases.size).map(i => problem.gases[i].atoms[element] * mixture.gas_moles[i]),
-    )
-  }
-
-  prove every element, symbol in @elements {
-    (problem.soot?.carbon == element) == (symbol == "C" and @soot is not none)
-  }
-
+  proof atoms_carry_over(self, problem, mixture, exhaust)
+  proof potentials_carry_over(self, problem, mixture, exhaust)
   exhaust
 }
 
@@ -206,15 +199,7 @@ fn Chemistry.surplus(self, exhaust: Flame) -> F64 {
 
 // Pressure raises a gas's free energy from its value at 1 bar, and hardly affects a solid's.
 fn Chemistry.problem_at(self, kelvin: F64) -> Problem {
-  claim identical(result.supply, @supply) and result.gases.size == @gases.size
-  claim every i, gas in @gases {
-    result.gases[i].atoms.size == @elements.size and every element, symbol in @elements {
-      identical(result.gases[i].atoms[element], F64(gas.formula.count(symbol)))
-    }
-  }
-
-  claim (result.soot is none) == (@soot is none)
-  claim if result.soot is some(soot) { @elements.get(soot.carbon) == "C" }
+  claim @poses(result, kelvin)
 
   Problem {
     supply: @supply,
@@ -231,6 +216,8 @@ fn Chemistry.problem_at(self, kelvin: F64) -> Problem {
 
 // In units of RT per mole, at 1 bar.
 fn free_energy(one: Species, kelvin: F64) -> F64 {
+  claim identical(result, laws.free_energy(one, kelvin))
+
   at = properties(one, kelvin)
   (at.enthalpy / kelvin - at.entropy) / gas_constant
 }

@@ -72,3 +72,46 @@ pub spec fn tabulated(one: Species, kelvin: F64) -> Properties {
   opaque
   one.properties_at(kelvin) else Properties { enthalpy: F64.nan(), entropy: F64.nan() }
 }
+
+// Each element, in the feed's order, has a potential, in units of RT. Whatever is present has the
+// chemical potential of its atoms, and soot that's absent has no less. Free energy is convex, so no
+// other mixture is then lower.
+pub spec fn is_lowest(
+  exhaust: Flame,
+  known: [Species],
+  feed: Stream,
+  bar: F64,
+  potentials: [F64],
+) -> Bool {
+  elements = feed.atoms.keys()
+  total = exhaust.gases.map(gas => gas.moles).sum()
+  potentials.size == elements.size
+    and (every i, gas in gases_for(known, feed) {
+      of_atoms = range_list(0, elements.size)
+        .map(k => F64(gas.formula.count(elements[k])) * potentials[k])
+        .sum()
+      fraction = moles_at(exhaust, i) / total
+      expected = (of_atoms - (free_energy(gas, exhaust.kelvin) + bar.ln())).exp()
+      (fraction - expected).abs() <= 1e-7 * fraction + 1e-100
+    })
+    and if soot_for(known, feed) is some(soot) {
+      any k, symbol in elements {
+        drive = potentials[k] - free_energy(soot, exhaust.kelvin)
+        symbol == "C" and drive <= 1e-7 and (exhaust.soot_moles == 0.0 or drive >= -1e-7)
+      }
+    } else {
+      true
+    }
+}
+
+pub spec fn is_equilibrium(exhaust: Flame, known: [Species], feed: Stream, bar: F64) -> Bool {
+  keeps_atoms(exhaust, known, feed)
+    and any potentials: List<F64> { is_lowest(exhaust, known, feed, bar, potentials) }
+}
+
+// (H - TS) / RT, at 1 bar.
+pub spec fn free_energy(one: Species, kelvin: F64) -> F64 {
+  opaque
+  at = tabulated(one, kelvin)
+  (at.enthalpy / kelvin - at.entropy) / 8.314462618
+}
