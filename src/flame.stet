@@ -105,6 +105,21 @@ pub fn solve(known: [Species], feed: Stream, bar: F64) -> Flame {
   // The exhaust holds the same energy as the feed.
   claim if succeeds { laws.keeps_energy(result, known, feed) }
 
+  // A flame is called out of range only if it's beyond the row that's named.
+  claim if fails NoFlame.too_cold(start) {
+    laws.is_first_row(start, known, feed) and laws.is_colder_than(start.kelvin, known, feed, bar)
+  }
+
+  claim if fails NoFlame.too_hot(end) {
+    laws.is_last_row(end, known, feed) and laws.is_hotter_than(end.kelvin, known, feed, bar)
+  }
+
+  claim if fails NoFlame.no_shared_range(start, end) {
+    laws.is_first_row(start, known, feed)
+      and laws.is_last_row(end, known, feed)
+      and end.kelvin < start.kelvin
+  }
+
   possible = products.possible(known, feed.atoms)
   proof filter_twice(known, feed)
   chemistry = Chemistry {
@@ -145,6 +160,13 @@ fn Chemistry.balance_energy(self, start: Limit, end: Limit) -> Flame {
   claim if succeeds { laws.is_equilibrium(result, @known, @feed, @bar) }
   claim if succeeds { laws.keeps_energy(result, @known, @feed) }
   claim if succeeds and start.kelvin <= end.kelvin { start.kelvin <= result.kelvin <= end.kelvin }
+  claim if fails NoFlame.too_cold(limit) {
+    identical(limit, start) and laws.is_colder_than(start.kelvin, @known, @feed, @bar)
+  }
+
+  claim if fails NoFlame.too_hot(limit) {
+    identical(limit, end) and laws.is_hotter_than(end.kelvin, @known, @feed, @bar)
+  }
 
   low = Point { x: start.kelvin, y: @surplus(@exhaust_at(start.kelvin)) }
   if low.y > search_tolerance { fail NoFlame.too_cold(start) }

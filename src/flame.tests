@@ -104,6 +104,26 @@ fn argon(joules: F64) -> Stream {
   Stream { atoms: Map.of_pairs([("Ar", 1.0)]), enthalpy: joules }
 }
 
+// It takes 20 J to warm this gas by 1 K.
+test "a flame at the table's very end is in range, and one a ten-thousandth of a kelvin past isn't" {
+  known = property_table.parse("""
+    species,role,T_K,H_kJ_mol,S_J_mol_K
+    Ar,gas,300,0,155
+    Ar,gas,2000,34,193
+    """)
+  kelvin = each(300.0, 300.0001, 301.0, 1999.0, 1999.9999, 2000.0)
+  expect solve(known, argon(20.0 * (kelvin - 300.0)), 1.0).kelvin.is_near(kelvin, 1e-5)
+  expect solve(known, argon(-0.002), 1.0) fails NoFlame.too_cold(_)
+  expect solve(known, argon(34_000.002), 1.0) fails NoFlame.too_hot(_)
+}
+
+test "soot's rows limit the range even where it isn't stable" {
+  soot = samples.named("C(s)")
+  short = Species { ..soot, rows: soot.rows.filter(row => row.kelvin <= 2000.0) }
+  expect verdict(samples.only("CO CO2 H2O O2 N2") + [short])
+    == "out of range: above 2000 K, where the table ends for C(s)"
+}
+
 // No float lies between the two middle rows, so no temperature has an enthalpy between theirs.
 test "a flame whose energy is off by more than 0.01 J isn't given" {
   known = property_table.parse("""

@@ -4,7 +4,7 @@
 // would change both the answer and what judges it.
 import ./flame { Flame }
 import ./inlet { Stream }
-import ./products
+import ./products { Limit }
 import ./species { Properties, Species }
 
 // The gases that this feed could form, in the table's order.
@@ -46,6 +46,7 @@ pub spec fn keeps_atoms(exhaust: Flame, known: [Species], feed: Stream) -> Bool 
 
 // How far the exhaust's enthalpy is above the feed's, in joules for each mole of atoms.
 pub spec fn energy_gained(exhaust: Flame, known: [Species], feed: Stream) -> F64 {
+  opaque
   gases = gases_for(known, feed)
   in_gas = range_list(0, gases.size)
     .map(i => moles_at(exhaust, i) * tabulated(gases[i], exhaust.kelvin).enthalpy)
@@ -83,6 +84,7 @@ pub spec fn is_lowest(
   bar: F64,
   potentials: [F64],
 ) -> Bool {
+  opaque
   elements = feed.atoms.keys()
   total = exhaust.gases.map(gas => gas.moles).sum()
   potentials.size == elements.size
@@ -114,4 +116,36 @@ pub spec fn free_energy(one: Species, kelvin: F64) -> F64 {
   opaque
   at = tabulated(one, kelvin)
   (at.enthalpy / kelvin - at.entropy) / 8.314462618
+}
+
+// The equilibrium at this temperature holds less energy than the feed, so the flame is hotter.
+pub spec fn is_hotter_than(kelvin: F64, known: [Species], feed: Stream, bar: F64) -> Bool {
+  opaque
+  any exhaust: Flame {
+    identical(exhaust.kelvin, kelvin)
+      and is_equilibrium(exhaust, known, feed, bar)
+      and energy_gained(exhaust, known, feed) < 0.0
+  }
+}
+
+pub spec fn is_colder_than(kelvin: F64, known: [Species], feed: Stream, bar: F64) -> Bool {
+  opaque
+  any exhaust: Flame {
+    identical(exhaust.kelvin, kelvin)
+      and is_equilibrium(exhaust, known, feed, bar)
+      and energy_gained(exhaust, known, feed) > 0.0
+  }
+}
+
+// The limit is the first row of a product that this feed could form.
+pub spec fn is_first_row(start: Limit, known: [Species], feed: Stream) -> Bool {
+  any one in known {
+    one.role != :inlet and products.is_made_of(one, feed.atoms) and products.starts_at(one, start)
+  }
+}
+
+pub spec fn is_last_row(end: Limit, known: [Species], feed: Stream) -> Bool {
+  any one in known {
+    one.role != :inlet and products.is_made_of(one, feed.atoms) and products.ends_at(one, end)
+  }
 }

@@ -27,6 +27,14 @@ pub spec fn is_made_of(one: Species, supply: Map<Text, F64>) -> Bool {
 // A temperature at which a species' rows begin or end.
 pub data Limit { kelvin: F64, name: Text }
 
+pub spec fn starts_at(one: Species, limit: Limit) -> Bool {
+  one.name == limit.name and one.rows[0].kelvin == limit.kelvin
+}
+
+pub spec fn ends_at(one: Species, limit: Limit) -> Bool {
+  one.name == limit.name and one.rows[one.rows.size - 1].kelvin == limit.kelvin
+}
+
 // Returns the limits of the temperatures that every product's rows cover. If there are no such
 // temperatures, the first limit is above the second.
 pub fn shared_range(products: [Species]) -> (Limit, Limit) {
@@ -34,6 +42,9 @@ pub fn shared_range(products: [Species]) -> (Limit, Limit) {
   claim every one in products {
     one.coldest() <= result.0.kelvin and result.1.kelvin <= one.hottest()
   }
+
+  claim any one in products { starts_at(one, result.0) }
+  claim any one in products { ends_at(one, result.1) }
 
   starts_last = products.max_by(one => one.coldest()) else panic("there's a product")
   ends_first = products.min_by(one => one.hottest()) else panic("there's a product")
