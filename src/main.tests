@@ -86,6 +86,19 @@ test "the note on soot" with scenarios {
   })
 }
 
+test "both ends of a sooty band are noted" with scenarios {
+  notes = """
+    As the air is raised, soot becomes stable at an air ratio of 0.0318 and 824.3 K.
+    As the air is cut, soot becomes stable at an air ratio of 0.8301 and 646.1 K.
+
+    """
+  with_tool(() => {
+    command = "table --fuel H2 --air O2:1,CO2:30 --from 0.01 --step 0.5"
+    expect run_command(command).stdout.contains("\n\n{notes}")
+    expect run_command("{command} --csv").stderr == notes
+  })
+}
+
 // Returns one cell of the first row below the header.
 fn csv_cell(output: Str, column: Str) -> Text {
   [header, row, ..] = output.lines() else panic("there's no row")

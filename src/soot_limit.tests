@@ -1,7 +1,12 @@
 import ./samples
 
-fn limits(known: [Species], fuel: Str, ratios: [Ratio]) -> List<SootLimit> {
-  setup = samples.burner_of(fuel)
+fn limits(
+  known: [Species],
+  fuel: Str,
+  ratios: [Ratio],
+  air: Str = "O2:21,N2:79",
+) -> List<SootLimit> {
+  setup = samples.burner_of(fuel, air)
   find_all(known, setup, ratios.map(ratio => sweep.run(known, setup, ratio)))
 }
 
@@ -20,6 +25,26 @@ test "a hot flame soots once it has more carbon than oxygen" {
   [limit] = limits(samples.only("N2 O2 CO2 H2O CO H2 H C(s)"), "C2H2", [0.3, 0.5, 1])
     else panic("there's one limit")
   expect 0.4 <= limit.less_air.ratio < 0.4001
+}
+
+// Spare hydrogen turns the air's CO2 into soot. That takes some air, but not enough to burn it all.
+test "a sooty band has a limit on each side" {
+  (known, air) = (samples.all(), "O2:1,CO2:30")
+  [start, end] = limits(known, "H2", [0.01, 0.02, 0.3, 0.5, 1, 2], air) else panic("there are two")
+  expect 0.02 < start.less_air.ratio < 0.3 and 0.5 < end.less_air.ratio < 1
+  expect start.is_exact() and end.is_exact()
+
+  setup = samples.burner_of("H2", air)
+  for (side, is_sooty) in [
+    (start.less_air, false),
+    (start.more_air, true),
+    (end.less_air, true),
+    (end.more_air, false),
+  ] {
+    :burns(found) = sweep.run(known, setup, side.ratio).outcome else panic("it's in range")
+    expect (found.soot_moles > 0.0, side.has_soot, side.kelvin)
+      == (is_sooty, is_sooty, found.kelvin)
+  }
 }
 
 test "there's no limit if the rows agree" {

@@ -1,6 +1,7 @@
 // Runs a burner at each air ratio in a range.
 import ./burner { Burner }
 import ./flame { Flame, NoFlame }
+import ./laws
 import ./species { Species }
 
 // A decimal, so that steps of 0.1 land exactly on the last ratio.
@@ -14,11 +15,26 @@ pub data Run { ratio: Ratio, air_moles: F64, outcome: Outcome }
 // Returns first, first + step and so on, as far as `last`.
 pub fn ratios(first: Ratio, last: Ratio, step: Ratio) -> List<Ratio> {
   require 0 < first <= last and step > 0
+  claim every index, ratio in result { ratio == first + step * index }
+  claim result.last() is some(top) and top <= last < top + step
 
   List.filled_by((last - first).units / step.units + 1, index => first + step * index)
 }
 
 pub fn run(known: [Species], setup: Burner, ratio: Ratio) -> Run {
+  spec feed = setup.feed(F64(ratio.units) / 1e6)
+  claim result.ratio == ratio
+  claim identical(result.air_moles, setup.air_moles(F64(ratio.units) / 1e6))
+
+  // A row's flame obeys the laws for that row's feed, at the burner's pressure.
+  claim if result.outcome is :burns(found) {
+    laws.is_equilibrium(found, known, feed, setup.bar) and laws.keeps_energy(found, known, feed)
+  }
+
+  claim if result.outcome is :unsolved(why) {
+    flame.solve(known, feed, setup.bar) fails reason and identical(reason, why)
+  }
+
   air_ratio = to_float(ratio)
   Run { ratio, air_moles: setup.air_moles(air_ratio), outcome: burn(known, setup, air_ratio) }
 }
