@@ -15,8 +15,17 @@ const phase_tags: List<Text> = ["(g)", "(l)", "(s)"]
 
 // Returns the species in the order in which they first appear.
 pub fn parse(text: Str) -> List<Species> {
+  claim if succeeds {
+    every one in result { is_sound(one) }
+  }
+
+  // A name picks out one species.
+  claim if succeeds { result.all_distinct(one => one.name) }
+
   var by_name = Map<Text, Species>()
   for (number, line) in read_lines(text) {
+    invariant every name, one in by_name { one.name == name and is_sound(one) }
+
     add_line(edit by_name, line) catch e {
       fail BadTable { message: "line {number}: {line.name}: {e.message}" }
     }
@@ -26,8 +35,23 @@ pub fn parse(text: Str) -> List<Species> {
   by_name.values()
 }
 
+// The species has the atoms that its name spells, its temperatures rise, and only carbon is soot.
+pub spec fn is_sound(one: Species) -> Bool {
+  (parse_name(one.name) returns spelled and identical(spelled, one.formula))
+    and (every i in 1..one.rows.size { one.rows[i - 1].kelvin < one.rows[i].kelvin })
+    and (one.role != :soot or one.name == "C(s)")
+}
+
 // Reads a species' name, which is its formula and then perhaps a tag for its phase.
 pub fn parse_name(name: Str) -> Formula {
+  claim if succeeds {
+    any tag in ["", "(g)", "(l)", "(s)"] {
+      name.ends_with(tag)
+        and formula.parse(name.trim_suffix(tag)) returns spelled
+        and identical(spelled, result)
+    }
+  }
+
   tag = phase_tags.first_where(tag => name.ends_with(tag)) else return formula.parse(name)
   formula.parse(name.trim_suffix(tag))
 }
@@ -49,6 +73,11 @@ fn read_lines(text: Str) -> List<(Int, Line)> {
 fn refuse(message: Str) -> never { fail BadTable { message } }
 
 fn add_line(edit by_name: Map<Text, Species>, line: Line) {
+  proved require every name, one in by_name { one.name == name and is_sound(one) }
+  claim if succeeds {
+    every name, one in by_name { one.name == name and is_sound(one) }
+  }
+
   row = read_row(line)
   if edit by_name.get(line.name) is some(known) {
     if line.role != known.role { refuse("its earlier rows have the role {known.role.name}") }
