@@ -1,6 +1,7 @@
 // These tests run the real main on a simulated machine.
 import tasks
 import server/scenarios { CommandResult, run_command, start_command, write_file }
+import ./audit { Molecule, Printed, number }
 import ./samples
 
 // Runs a test's commands on a machine where the sample table is in the file "table", and the same
@@ -166,6 +167,87 @@ test "bad input is refused before anything is printed" with scenarios {
       == refused("--step: has to be above 0 (see --help)")
     expect run_command("table --fuel CH4 --pressure 0")
       == refused("--pressure: has to be a number above 0 (see --help)")
+  })
+}
+
+type Few = Int where 0 <= it <= 3
+type Kelvin = Int where 300 <= it <= 900
+type Percent = Int where 5 <= it <= 150
+type Bar = Int where 1 <= it <= 40
+
+fn blend_text(parts: [(Molecule, Int)]) -> Text {
+  parts.map(((molecule, count)) => "{molecule.formula}:{count}").join(",")
+}
+
+fn csv_rows(output: Str) -> List<Printed> {
+  lines = output.lines().map(line => line.split(',').map(cell => "{cell}"))
+  lines[1..].map(cells => Map.of_pairs(List.filled_by(cells.size, i => (lines[0][i], cells[i]))))
+}
+
+// The table for people has the same numbers as the CSV, and leaves out only gases that are traces.
+fn expect_same_numbers(printed: Str, rows: [Printed]) {
+  lines = printed.lines().map(line => line.words().map(word => "{word}"))
+  for index, row in rows {
+    cells = lines[index + 2]
+    expect number(cells[0]) == number(row["air_ratio"])
+    expect number(cells[1]).is_near(number(row["air_mol"]), 0.0006)
+    expect number(cells[2]).is_near(number(row["T_K"]), 0.051)
+    match cells[3] {
+      "-" => expect number(row["soot_mol"]) == 0.0
+      "<0.0001" => expect 0.0 < number(row["soot_mol"]) <= 0.0001
+      else => expect number(cells[3]).is_near(number(row["soot_mol"]), 0.000051)
+    }
+
+    for gas in row.keys()[6..] {
+      column = lines[0].find(gas)
+      expect (column is not none) == rows.any(other => number(other[gas]) >= 1e-5)
+      if column is some(at) {
+        expect number(cells[at]).is_near(100.0 * number(row[gas]), 0.00051)
+      }
+    }
+  }
+}
+
+test "what's printed obeys the laws for the inlets on the command line" (
+  fuel_parts: [Few; 5],
+  air_parts: [Few; 3],
+  kelvins: (Kelvin, Kelvin),
+  percent: Percent,
+  bar: Bar,
+) with scenarios {
+  fuel: List<(Molecule, Int)> = [
+    (:hydrogen, fuel_parts[0] + 1),
+    (:methane, fuel_parts[1]),
+    (:propane, fuel_parts[2]),
+    (:monoxide, fuel_parts[3]),
+    (:ammonia, fuel_parts[4]),
+  ]
+  air: List<(Molecule, Int)> = [
+    (:oxygen, 1),
+    (:steam, air_parts[0] + 1),
+    (:nitrogen, air_parts[1]),
+    (:dioxide, air_parts[2]),
+  ]
+  (fuel_kelvin, air_kelvin) = (F64(kelvins.0), F64(kelvins.1))
+  ratios = [percent, percent + 40, percent + 80].map(hundredths => F64(hundredths) / 100.0)
+  command = "table --fuel {blend_text(fuel)} --fuel-temp {fuel_kelvin} --air {blend_text(air)} "
+    + "--air-temp {air_kelvin} --pressure {bar} --from {ratios[0]} --to {ratios[2]} --step 0.4"
+
+  with_tool(() => {
+    result = run_command("{command} --csv")
+    rows = csv_rows(result.stdout)
+    expect result.exit_code == 0 and rows.map(row => number(row["air_ratio"])) == ratios
+
+    one_mole = audit.portions(fuel, 1.0, fuel_kelvin)
+    enough_air =
+      audit.missing_oxygen(one_mole) / -audit.missing_oxygen(audit.portions(air, 1.0, air_kelvin))
+    for index, row in rows {
+      air_moles = ratios[index] * enough_air
+      expect number(row["air_mol"]).is_near(air_moles, 1e-6 * air_moles)
+      audit.expect_lawful(row, one_mole + audit.portions(air, air_moles, air_kelvin), F64(bar))
+    }
+
+    expect_same_numbers(run_command(command).stdout, rows)
   })
 }
 
