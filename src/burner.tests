@@ -90,5 +90,6 @@ test "a millionth of a part either way makes such a blend a fuel or air" (
 }
 
 test "a trace of fuel or oxygen isn't taken for rounding" {
+  expect samples.burner_of("CH4:1,O2:1.999999999999", "CH4:1,O2:2.000000000001") succeeds
   expect samples.burner_of("N2:1,CH4:1e-30", "N2:1,O2:1e-30").air_moles(1.0).is_near(2.0, 1e-12)
 }

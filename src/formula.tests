@@ -4,6 +4,18 @@ fn counts(text: Str) -> Text {
 
 expect symbols.size == 118
 
+// These are in alphabetical order, so a slip in either list shows.
+test "every element's symbol is known" {
+  alphabetical = """
+    Ac Ag Al Am Ar As At Au B Ba Be Bh Bi Bk Br C Ca Cd Ce Cf Cl Cm Cn Co Cr Cs Cu Db Ds Dy Er Es Eu
+    F Fe Fl Fm Fr Ga Gd Ge H He Hf Hg Ho Hs I In Ir K Kr La Li Lr Lu Lv Mc Md Mg Mn Mo Mt N Na Nb Nd
+    Ne Nh Ni No Np O Og Os P Pa Pb Pd Pm Po Pr Pt Pu Ra Rb Re Rf Rg Rh Rn Ru S Sb Sc Se Sg Si Sm Sn
+    Sr Ta Tb Tc Te Th Ti Tl Tm Ts U V W Xe Y Yb Zn Zr
+    """
+  expect alphabetical.words().count() == 118
+  for symbol in alphabetical.words() { expect counts("{symbol}2") == "{symbol}=2" }
+}
+
 test "symbols, counts and nested groups" {
   expect counts("CH4") == "C=1 H=4"
   expect counts("C1H4") == "C=1 H=4"
@@ -39,6 +51,11 @@ test "a mistake is refused, with its place" {
 
 test "deep nesting is counted, and runaway nesting is refused" {
   expect counts("(".repeat(999) + "H2" + ")".repeat(999)) == "H=2"
+  expect parse("(".repeat(1000) + "H2" + ")".repeat(1000)) fails BadFormula {
+    problem: :too_deep,
+    ..,
+  }
+
   expect parse("(".repeat(100_000)) fails BadFormula { problem: :too_deep, .. }
 }
 

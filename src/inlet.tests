@@ -8,7 +8,7 @@ fn refusal(text: Str, kelvin: F64 = 298.15) -> Text {
 }
 
 test "a blend is scaled to one mole" {
-  expect blend(each("CH4:3,CO2", "CH4: 75, CO2: 25", "CH4,CO2,CH4:2")) == Stream {
+  expect blend(each("CH4:3,CO2", "CH4: 75, CO2: 25", "CH4,CO2,CH4:2", " CH4 :3, CO2 ")) == Stream {
     atoms: Map.of_pairs([("C", 1.0), ("H", 3.0), ("O", 0.5)]),
     enthalpy: 0.75 * -74_600.0 + 0.25 * -393_508.0,
     oxygen_demand: 1.5,
@@ -33,14 +33,21 @@ test "an inlet temperature outside the table is out of range" {
 
 test "an isomer isn't taken for another" {
   expect refusal("CH3OCH3") == "CH3OCH3 isn't in the table (with the same atoms, it has C2H5OH(l))"
-  expect refusal("H2S") == "H2S isn't in the table"
+  expect refusal(each("H2S", "CH4,H2S:0")) == "H2S isn't in the table"
 }
 
 test "a badly written blend is refused" {
   expect refusal("C(H4") == "C(H4: at character 2, this parenthesis is never closed"
+  expect refusal("C9223372036854775807C")
+    == "C9223372036854775807C: there are too many atoms to count"
   expect refusal(each("", "CH4,", ":3")) == "expected a formula, or a blend such as CH4:90,C2H6:10"
   expect refusal(each("CH4:-1", "CH4:", "CH4:NaN", "CH4:90%"))
     == "CH4: its parts have to be a number, 0 or more"
   expect refusal("CH4:0") == "every species has 0 parts"
   expect refusal("CH4:1e308,H2:1e308") == "the parts are too large to add up"
+}
+
+test "only carbon, hydrogen and sulfur need oxygen" {
+  symbol = each("N", "Ar", "He", "F", "Cl", "Br", "B", "Si", "P", "Na", "Al", "Fe", "Co", "Se")
+  expect oxygen_demand(formula.parse("C3H8S2O4{symbol}7")) == 5.0
 }

@@ -58,3 +58,26 @@ test "the wrong units are caught, and coarse rounding isn't" {
   expect refusal(each(in_joules, in_kilocalories)).ends_with("in kJ/mol and J/(mol K)?")
   expect refusal("N2,gas,298.15,0,192\nN2,gas,300,0.1,192") == "accepted"
 }
+
+test "a phase tag isn't part of the formula, and only a gas's may have the role gas" {
+  tag = each("", "(g)", "(l)", "(s)")
+  expect parse(header + "Ca(OH)2{tag},inlet,300,-986,")[0].formula == formula.parse("CaO2H2")
+  expect (refusal("Ca(OH)2{tag},gas,300,-611,286") == "accepted") == (tag is "" | "(g)")
+}
+
+test "soot's rows are checked like a gas's, and an inlet's enthalpy can't fall either" {
+  first = "C(s),soot,300,0.016,5.79\n"
+  expect refusal("C(s),soot,300,0.016,") == "line 2: C(s): a product needs an entropy"
+  expect refusal(first + "C(s),soot,400,1.039,4.71")
+    .ends_with("its entropy falls as the temperature rises")
+  expect refusal("CH4,inlet,300,-74.5,\nCH4,inlet,400,-75,")
+    == "line 3: CH4: its enthalpy falls as the temperature rises"
+}
+
+// A gain of 100 J/(mol K) between 1000 and 2000 K takes from 100 to 200 kJ/mol.
+test "enthalpy and entropy may be out of step by a factor of 2, and no more" {
+  first = "N2,gas,1000,0,200\n"
+  expect refusal(first + "N2,gas,2000,{each(50, 400)},300") == "accepted"
+  expect refusal(first + "N2,gas,2000,{each(49, 401)},300").contains("don't rise together")
+  expect refusal(first + "N2,gas,1000.1,0,200") == "accepted"
+}
