@@ -3,7 +3,8 @@ const complete: List<List<Int>> = [[1, 0, 2], [0, 2, 1], [0, 0, 2]]
 
 test "complete products hold a lean flame, but not a rich one" {
   expect leftover_element([1.0, 4.0, each(4.0, 4.1, 1e30)], complete) is none
-  expect leftover_element([1.0, 4.0, each(3.999999999, 2.0, 1e-30)], complete) is some(0 | 1)
+  expect leftover_element([1.0, 4.0, each(3.99999999999, 3.999999999, 2.0, 1e-30)], complete)
+    is some(0 | 1)
 }
 
 test "a supply that misses only by rounding fits" {

@@ -105,6 +105,11 @@ test "there's no soot while the gas can keep all of the carbon" {
   expect solve(boudouard(each(1.5, 1.8, 1.999999))).soot_moles == 0.0
 }
 
+test "soot counts from one ten-billionth of the carbon" {
+  expect solve(boudouard(2.0 * (1.0 + 0.7e-10))).soot_moles == 0.0
+  expect solve(boudouard(2.0 * (1.0 + 1.3e-10))).soot_moles.is_near(2.6e-10, 5e-11)
+}
+
 test "soot that would boil away isn't stable" {
   var problem = boudouard(1000.0)
   problem.gases.push(Gas { atoms: [1.0, 0.0], free_energy: -4.0 })

@@ -50,6 +50,8 @@ test "complete products burn hotter, and can't hold a rich flame" {
   expect flame.moles("O2") < 1e-9 and not flame.has_soot()
   expect burn("CH4", 0.999, known: samples.only("CO2 H2O O2 N2")) fails NoFlame.no_room_for(_)
   expect burn("CH4", 1.0, known: samples.only("CO2 H2O O2")) fails NoFlame.no_room_for("N")
+  expect burn("CH4", 1.0, known: samples.only("CO2 O2 N2")) fails NoFlame.no_room_for("H")
+  expect burn("CH4", 1.0, known: samples.only("H2O O2 N2")) fails NoFlame.no_room_for("C")
   expect burn("CH4", 1.0, known: samples.only("Ar")) fails NoFlame.no_room_for(_)
 }
 
@@ -88,6 +90,17 @@ fn hot_only(name: Str) -> Species {
 
 test "the rows of a product that's left out don't limit the range" {
   expect burn("CH4", 1.0, known: samples.only("CO2 H2O O2 N2") + [hot_only("Ar")]) succeeds
+}
+
+test "a gas that's left out is none of the exhaust" {
+  expect burn("H2", 1.0).fraction("CO2") == 0.0
+}
+
+test "each reason that a row has no flame is put in words" {
+  expect verdict(samples.only("CO2 H2O O2"))
+    == "no mixture of the table's products can hold all of the N"
+  expect "{NoFlame.too_much_air}" == "the amount of air is too large to compute with"
+  expect "{NoFlame.not_converged}" == "the search found no mixture that passes the checks"
 }
 
 test "more air than a float can count is reported" {

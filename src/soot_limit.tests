@@ -32,7 +32,7 @@ test "a sooty band has a limit on each side" {
   (known, air) = (samples.all(), "O2:1,CO2:30")
   [start, end] = limits(known, "H2", [0.01, 0.02, 0.3, 0.5, 1, 2], air) else panic("there are two")
   expect 0.02 < start.less_air.ratio < 0.3 and 0.5 < end.less_air.ratio < 1
-  expect start.is_exact() and end.is_exact()
+  expect [start, end].all(limit => limit.more_air.ratio - limit.less_air.ratio == 0.000001)
 
   setup = samples.burner_of("H2", air)
   for (side, is_sooty) in [
