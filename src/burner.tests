@@ -13,6 +13,11 @@ test "an air ratio of 1 is just enough to burn the fuel" {
   expect samples.burner_of(fuel).air_moles(1.0).is_near(oxygen / 0.21, 1e-12)
 }
 
+test "the air is in proportion to the ratio, however far that is from 1" {
+  ratio = each(1e-6, 0.5, 3.0, 1e9)
+  expect samples.burner_of("CH4", "O2").air_moles(ratio) == 2.0 * ratio
+}
+
 // The only products are the burnt ones and oxygen, so too little air leaves atoms with no place.
 const burnt_products = """
   species,role,T_K,H_kJ_mol,S_J_mol_K

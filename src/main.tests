@@ -68,6 +68,14 @@ test "a row that's out of range has no numbers, and the others are still printed
   })
 }
 
+test "the exit code is 1 if only a later row has no flame" with scenarios {
+  with_tool(() => {
+    result =
+      run_command("table --fuel H2 --air O2 --pressure 50 --from 0.25 --to 1 --step 0.75 --csv")
+    expect (result.exit_code, csv_cell(result.stdout, "status")) == (1, "ok")
+  })
+}
+
 test "the note on soot" with scenarios {
   with_tool(() => {
     expect run_command("table --fuel CH4 --to 0.3").stdout
@@ -84,6 +92,14 @@ test "the note on soot" with scenarios {
       "table --fuel C2H2 --air O2 --pressure 5 --from 0.1 --to 5 --step 0.7"
     ).stdout
       .contains("As the air is cut, soot becomes stable somewhere between air ratios of 0.1 and")
+  })
+}
+
+test "soot that's only an inlet isn't considered as a product" with scenarios {
+  with_tool(() => {
+    write_file("coke", samples.table_bytes.utf8_lossy().replace("C(s),soot", "C(s),inlet"))
+    result = run_command("coke --fuel 'C(s)' --from 1 --to 1 --csv")
+    expect (result.exit_code, csv_cell(result.stdout, "soot_mol")) == (0, "")
   })
 }
 
@@ -162,6 +178,8 @@ test "bad input is refused before anything is printed" with scenarios {
     expect run_command("table --fuel CH4 --air-temp 5000")
       == refused("air: 5000 K is out of range: the table has O2 for 250 to 3500 K")
     expect run_command("table --fuel CH4 --air N2") == refused("the air has no oxygen to spare")
+    expect run_command("table --fuel CH4 --from 2.000001")
+      == refused("--from is above --to (see --help)")
     expect run_command("table --fuel CH4 --from 3") == refused("--from is above --to (see --help)")
     expect run_command("table --fuel CH4 --step 0")
       == refused("--step: has to be above 0 (see --help)")

@@ -1,9 +1,15 @@
+import ./flame { Amount }
 import ./soot_limit { Side }
+import ./sweep { Outcome }
 
 test "a trace of soot doesn't look like none" {
-  cells =
-    [0.0, 1e-9, 0.25].map(soot_moles => soot_cell(Flame { kelvin: 900.0, gases: [], soot_moles }))
-  expect cells == ["-", "<0.0001", "0.2500"]
+  cells = [0.0, 1e-9, 0.00009, 0.0001, 0.25].map(soot_moles => soot_cell(Flame {
+    kelvin: 900.0,
+    gases: [],
+    soot_moles,
+  }))
+
+  expect cells == ["-", "<0.0001", "<0.0001", "0.0001", "0.2500"]
 }
 
 // That can happen if the air brings carbon too, as recirculated exhaust does.
@@ -15,4 +21,56 @@ test "soot that comes with more air is reported that way round" {
 
   expect limit_note(limit)
     == "As the air is raised, soot becomes stable at an air ratio of 0.0500 and 700.0 K."
+}
+
+test "a limit that couldn't be narrowed is given with both of its ratios" {
+  limit = SootLimit {
+    less_air: Side { ratio: 0.1, kelvin: 3000.0, has_soot: true },
+    more_air: Side { ratio: 2.25, kelvin: 3400.0, has_soot: false },
+  }
+
+  expect limit_note(limit).contains(" somewhere between air ratios of 0.1 and 2.25, ")
+}
+
+fn results_of(outcomes: [Outcome]) -> Results {
+  runs = List.filled_by(outcomes.size, index => {
+    Run { ratio: Ratio(1) + Ratio(0.000001) * index, air_moles: 2.0, outcome: outcomes[index] }
+  })
+
+  Results { runs, soot_limits: [], is_soot_unknown: false }
+}
+
+// A flame with this mole fraction of NO.
+fn with_trace(fraction: F64) -> Outcome {
+  gases: List<Amount> = [
+    Amount { name: "N2", moles: 1.0 - fraction },
+    Amount { name: "NO", moles: fraction },
+  ]
+  :burns(Flame { kelvin: 3100.0, gases, soot_moles: 0.0 })
+}
+
+test "each reason stays on its own row, and close ratios can be told apart" {
+  results =
+    results_of([:unsolved(:too_little("C")), with_trace(1.1e-5), :unsolved(:too_little("N"))])
+  expect text(results) == """
+         Air    Air   Flame  Soot      N2     NO
+       ratio    mol       K   mol       %      %
+    1.000000  2.000  the amount of C is too small to compute with
+    1.000001  2.000  3100.0     -  99.999  0.001
+    1.000002  2.000  the amount of N is too small to compute with
+
+    Soot isn't stable in any of these flames.
+    Air and soot are per mole of fuel. Gases are percent of the wet gas, by mole.
+
+    """
+}
+
+test "a gas that's always under 0.001% is named in place of a column" {
+  printed = text(results_of([with_trace(0.9e-5)]))
+  expect printed.lines()[0].ends_with("N2")
+    and printed.ends_with("\nUnder 0.001% in every row: NO.\n")
+}
+
+test "nothing is said of soot if there's no flame" {
+  expect soot_notes(results_of([:unsolved(:not_converged)])).is_empty()
 }

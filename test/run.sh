@@ -29,5 +29,10 @@ expect_text out 'out of range: above 3500 K'
 expect_exit 2 "$PROGRAM" missing --fuel CH4
 expect_text err 'no such file or folder'
 
+if [ -w /dev/full ]; then
+  expect_exit 3 sh -c '"$PROGRAM" table.csv --fuel CH4 > /dev/full'
+  expect_text err 'the output is incomplete'
+fi
+
 expect_exit 0 "$PROGRAM" --help
 expect_text out usage
