@@ -134,9 +134,15 @@ pub fn solve(known: [Species], feed: Stream, bar: F64) -> Flame {
 
   chemistry.check_room(possible)
   (start, end) = products.shared_range(possible)
+
+  // Stating these once keeps the proofs of the three claims on the range short.
+  prove laws.is_first_row(start, known, feed) and laws.is_last_row(end, known, feed)
+
   if start.kelvin > end.kelvin { fail NoFlame.no_shared_range(start, end) }
 
-  chemistry.balance_energy(start, end) catch NotConverged(_) { fail NoFlame.not_converged }
+  found = chemistry.balance_energy(start, end) catch NotConverged(_) { fail NoFlame.not_converged }
+  proof names_match(found, known, feed)
+  found
 }
 
 fn Chemistry.check_room(self, possible: [Species]) {

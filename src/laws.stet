@@ -139,12 +139,14 @@ pub spec fn is_colder_than(kelvin: F64, known: [Species], feed: Stream, bar: F64
 
 // The limit is the first row of a product that this feed could form.
 pub spec fn is_first_row(start: Limit, known: [Species], feed: Stream) -> Bool {
+  opaque
   any one in known {
     one.role != :inlet and products.is_made_of(one, feed.atoms) and products.starts_at(one, start)
   }
 }
 
 pub spec fn is_last_row(end: Limit, known: [Species], feed: Stream) -> Bool {
+  opaque
   any one in known {
     one.role != :inlet and products.is_made_of(one, feed.atoms) and products.ends_at(one, end)
   }

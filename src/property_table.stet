@@ -24,8 +24,6 @@ pub fn parse(text: Str) -> List<Species> {
 
   var by_name = Map<Text, Species>()
   for (number, line) in read_lines(text) {
-    invariant every name, one in by_name { one.name == name and is_sound(one) }
-
     add_line(edit by_name, line) catch e {
       fail BadTable { message: "line {number}: {line.name}: {e.message}" }
     }

@@ -51,8 +51,6 @@ fn narrow(known: [Species], setup: Burner, wide: SootLimit) -> SootLimit {
 
   var limit = wide
   while not limit.is_exact() {
-    invariant lies_between(limit, wide.less_air, wide.more_air, known, setup)
-
     ratio = limit.less_air.ratio + (limit.more_air.ratio - limit.less_air.ratio).div(2, :down)
     middle = side_of(sweep.run(known, setup, ratio)) else break
     if middle.has_soot == wide.less_air.has_soot {

@@ -9,6 +9,32 @@ proof fn filter_twice(known: [Species], feed: Stream) {
   if known.size > 0 { filter_twice(known[..known.size - 1], feed) }
 }
 
+proof fn names_match(exhaust: Flame, known: [Species], feed: Stream) {
+  require laws.lists_products(exhaust, known, feed)
+  claim every gas in exhaust.gases {
+    any one in known {
+      one.name == gas.name and products.is_made_of(one, feed.atoms)
+    }
+  }
+
+  claim every one in known {
+    if one.role == :gas and products.is_made_of(one, feed.atoms) {
+      any gas in exhaust.gases { gas.name == one.name }
+    }
+  }
+
+  gases = laws.gases_for(known, feed)
+  prove every i, gas in exhaust.gases {
+    gases[i].name == gas.name and any one in known {
+      identical(one, gases[i]) and products.is_made_of(one, feed.atoms)
+    }
+  }
+
+  prove every i, one in gases {
+    any gas in exhaust.gases { gas.name == one.name } and exhaust.gases[i].name == one.name
+  }
+}
+
 // The problem is this chemistry at this temperature.
 spec fn Chemistry.poses(self, problem: Problem, kelvin: F64) -> Bool {
   identical(problem.supply, @supply)
