@@ -24,7 +24,7 @@
   though they still react. A fuel that needs no oxygen, or air with none to spare, is refused.
   That includes a blend whose own fuel and oxygen cancel to within one part in 10^13.
 - Air ratios are above 0 and have at most 6 decimal places. The last row is the last step that
-  doesn't pass `--to`.
+  doesn't pass `--to`. All rows are held in memory, so a range of many millions can run out of it.
 - A species with 0 parts in a blend supplies nothing, and one with no number has 1 part.
 - A count is a whole number with no leading 0, so `C02` and `CH1.8` are refused (write `C5H9`).
   So are symbols that aren't in the periodic table, charges, square brackets, a total over

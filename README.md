@@ -59,22 +59,38 @@ mostly GRI-Mech 3.0's, which were written down without the source at hand. It gi
 flame temperatures to within 5 K, but use data of your own for design work.
 
 ## What's proved, checked and tested
-**Proved, for every input:**
+**Proved, for every input.** None of this says that the program finishes, or never crashes.
 - If a formula is accepted, its atom counts are exactly what its text spells, at any nesting. That
   good formulas are accepted is only tested.
-- A flame lists a gas only if all of its elements are in the feed, and lists every such gas.
-  Adding up the feed from the inlets is only tested.
+- In a table that's accepted, each species appears once, has the atoms that its name spells, and has
+  rising temperatures. Only `C(s)` is soot. Reading the numbers is only tested.
+- The feed has an element just when the fuel or the air has a species, with more than 0 parts, whose
+  formula does. Its atoms and its enthalpy are the sums of theirs, as floats. Splitting a blend into
+  names and parts is only tested, and so is how much air a ratio stands for.
+- A flame lists a gas only if all of its elements are in the feed, and lists every such gas. It has
+  soot only if the table does and the feed has carbon.
 - A species' properties are found only from its first row's temperature to its last's, and are
   interpolated only between rows on either side. An inlet outside its rows is refused. A flame's
-  temperature is within the rows of every possible product.
+  temperature is within the rows of every possible product. The interpolated values are only tested.
+- A flame is called too hot only at the last row of a possible product, and only if the equilibrium
+  there holds less energy than the feed. The same goes, the other way round, for too cold. If it's
+  said that one product's rows end before another's start, they do. That a flame beyond the table
+  gets one of these reasons, and not some other, is only tested.
+- There's one soot limit between each two neighboring flames of which just one has soot, and no
+  other. Its two sides are real flames, one with soot and one without. That they're narrowed to a
+  millionth of an air ratio is only tested.
 
-**Checked on every run.** It's proved that the search returns only answers that pass these checks.
-A row that fails one has no numbers. The checks themselves are only tested.
+**Checked on every run.** A row whose answer fails one of these has no numbers. It's proved that
+every row's flame meets them, for that row's feed and the burner's pressure. src/laws.stet states
+them from the table's formulas and properties, with sums and limits that the solver doesn't share.
 - Each element is conserved to one part in a billion, and no amount is negative.
-- The mixture meets the conditions for the lowest free energy, including whether soot is stable.
+- The mixture meets the conditions for the lowest free energy to one part in ten million, including
+  whether soot is stable. A gas's fraction may also be off by 1e-100. That these conditions make it
+  the lowest is textbook chemistry, and is only tested here.
 - The energy balances to 0.01 J for each mole of atoms, which is about 0.001 K.
 
-**Only tested:** that the search finds an answer, the reason that a row has none, reading the table,
-the interpolated values, the air ratio, where soot becomes stable, and the printing. The tests use
-flames that can be worked out by hand, well-known flame temperatures, a separate solver's results,
-the law of mass action on generated flames, and made-up gases that are hard to balance.
+**Only tested:** that the search finds an answer, whether the products can hold the atoms, the
+options, the exit codes, and all of the printing, including the notes on soot. The tests use flames
+that can be worked out by hand, well-known flame temperatures, a separate solver's results, and
+made-up gases that are hard to balance. For generated command lines, src/audit.tests also checks the
+printed rows' atoms, energy and equilibrium, with none of the program's code.
