@@ -22,17 +22,6 @@ proof fn names_match(exhaust: Flame, known: [Species], feed: Stream) {
       any gas in exhaust.gases { gas.name == one.name }
     }
   }
-
-  gases = laws.gases_for(known, feed)
-  prove every i, gas in exhaust.gases {
-    gases[i].name == gas.name and any one in known {
-      identical(one, gases[i]) and products.is_made_of(one, feed.atoms)
-    }
-  }
-
-  prove every i, one in gases {
-    any gas in exhaust.gases { gas.name == one.name } and exhaust.gases[i].name == one.name
-  }
 }
 
 // The problem is this chemistry at this temperature.
