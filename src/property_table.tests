@@ -81,3 +81,8 @@ test "enthalpy and entropy may be out of step by a factor of 2, and no more" {
   expect refusal(first + "N2,gas,2000,{each(49, 401)},300").contains("don't rise together")
   expect refusal(first + "N2,gas,1000.1,0,200") == "accepted"
 }
+
+test "a gas can't be listed both with its tag and without" {
+  expect refusal("H2O,gas,300,-241.8,189\nH2O(g),gas,300,-241.8,189")
+    == "line 3: H2O(g): this gas is already in the table as H2O"
+}
