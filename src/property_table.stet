@@ -22,6 +22,13 @@ pub fn parse(text: Str) -> List<Species> {
   // A name picks out one species.
   claim if succeeds { result.all_distinct(one => one.name) }
 
+  // No gas takes part twice, once with its tag and once without.
+  claim if succeeds {
+    every one in result {
+      every other in result { not is_tagged_twin(one, other) }
+    }
+  }
+
   var by_name = Map<Text, Species>()
   for (number, line) in read_lines(text) {
     add_line(edit by_name, line) catch e {
@@ -38,6 +45,10 @@ pub spec fn is_sound(one: Species) -> Bool {
   (parse_name(one.name) returns spelled and identical(spelled, one.formula))
     and (every i in 1..one.rows.size { one.rows[i - 1].kelvin < one.rows[i].kelvin })
     and (one.role != :soot or one.name == "C(s)")
+}
+
+pub spec fn is_tagged_twin(one: Species, other: Species) -> Bool {
+  one.role == :gas and other.role == :gas and one.name.bytes == other.name.bytes + "(g)".bytes
 }
 
 // Reads a species' name, which is its formula and then perhaps a tag for its phase.
