@@ -44,7 +44,9 @@ It's a CSV file with a row for each species and temperature, and each species' t
     C(s),soot,298.15,0.000,5.734
     C2H5OH(l),inlet,298.15,-277.6,
 
-- `species` is a formula, which may end in `(g)`, `(l)` or `(s)`.
+- `species` is a formula, which may end in `(g)`, `(l)` or `(s)`. A gas can't be listed both with
+  `(g)` and without. Other spellings count as isomers, so list each gas just once: having both `OH`
+  and `HO` gives wrong flames.
 - `role` is `gas` for a possible product, `soot` for `C(s)`, or `inlet` for something that can be
   supplied but is never a product. Gases and soot can be supplied too. A flame has to be within the
   rows of every possible product, so make a fuel whose rows stop early an `inlet`.
@@ -62,8 +64,9 @@ flame temperatures to within 5 K, but use data of your own for design work.
 **Proved, for every input.** None of this says that the program finishes, or never crashes.
 - If a formula is accepted, its atom counts are exactly what its text spells, at any nesting. That
   good formulas are accepted is only tested.
-- In a table that's accepted, each species appears once, has the atoms that its name spells, and has
-  rising temperatures. Only `C(s)` is soot. Reading the numbers is only tested.
+- In a table that's accepted, each species has a name of its own, the atoms that it spells, and
+  rising temperatures. No gas is there both with `(g)` and without, and only `C(s)` is soot. Reading
+  the numbers is only tested.
 - The feed has an element just when the fuel or the air has a species, with more than 0 parts, whose
   formula does. Its atoms and its enthalpy are the sums of theirs, as floats. Splitting a blend into
   names and parts is only tested, and so is how much air a ratio stands for.

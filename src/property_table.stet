@@ -51,6 +51,12 @@ pub spec fn is_tagged_twin(one: Species, other: Species) -> Bool {
   one.role == :gas and other.role == :gas and one.name.bytes == other.name.bytes + "(g)".bytes
 }
 
+spec fn has_no_twins(by_name: Map<Text, Species>) -> Bool {
+  every _, one in by_name {
+    every _, other in by_name { not is_tagged_twin(one, other) }
+  }
+}
+
 // Reads a species' name, which is its formula and then perhaps a tag for its phase.
 pub fn parse_name(name: Str) -> Formula {
   claim if succeeds {
@@ -83,9 +89,12 @@ fn refuse(message: Str) -> never { fail BadTable { message } }
 
 fn add_line(edit by_name: Map<Text, Species>, line: Line) {
   proved require every name, one in by_name { one.name == name and is_sound(one) }
+  proved require has_no_twins(by_name)
   claim if succeeds {
     every name, one in by_name { one.name == name and is_sound(one) }
   }
+
+  claim if succeeds { has_no_twins(by_name) }
 
   row = read_row(line)
   if edit by_name.get(line.name) is some(known) {
@@ -101,6 +110,11 @@ fn add_line(edit by_name: Map<Text, Species>, line: Line) {
   }
 
   if line.role == :soot and line.name != "C(s)" { refuse("only C(s) can have the role soot") }
+  if line.role == :gas {
+    for twin in ["{line.name}(g)", "{line.name.trim_suffix("(g)")}"] {
+      if by_name.get(twin)?.role == :gas { refuse("this gas is already in the table as {twin}") }
+    }
+  }
 
   by_name[line.name] = Species { name: line.name, formula: atoms, role: line.role, rows: [row] }
 }

@@ -85,4 +85,12 @@ test "enthalpy and entropy may be out of step by a factor of 2, and no more" {
 test "a gas can't be listed both with its tag and without" {
   expect refusal("H2O,gas,300,-241.8,189\nH2O(g),gas,300,-241.8,189")
     == "line 3: H2O(g): this gas is already in the table as H2O"
+  expect refusal("H2O(g),gas,300,-241.8,189\nH2O,gas,300,-241.8,189")
+    == "line 3: H2O: this gas is already in the table as H2O(g)"
+}
+
+test "isomers aren't taken for one gas, and nor are a gas and an inlet" {
+  expect refusal("HCN,gas,300,131,202\nHNC,gas,300,194,205") == "accepted"
+  (first, second) = each(("gas", "inlet"), ("inlet", "gas"))
+  expect refusal("H2O,{first},300,-241.8,189\nH2O(g),{second},300,-241.8,189") == "accepted"
 }
