@@ -94,3 +94,8 @@ test "isomers aren't taken for one gas, and nor are a gas and an inlet" {
   (first, second) = each(("gas", "inlet"), ("inlet", "gas"))
   expect refusal("H2O,{first},300,-241.8,189\nH2O(g),{second},300,-241.8,189") == "accepted"
 }
+
+test "entropy in kJ/(mol K) is caught in rows that are 10 K apart" {
+  rows = "N2,gas,300,0.054,0.19179\nN2,gas,310,0.345,0.19274\nN2,gas,320,0.637,0.19367"
+  expect refusal(rows).contains("don't rise together")
+}
