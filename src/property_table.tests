@@ -99,3 +99,32 @@ test "entropy in kJ/(mol K) is caught in rows that are 10 K apart" {
   rows = "N2,gas,300,0.054,0.19179\nN2,gas,310,0.345,0.19274\nN2,gas,320,0.637,0.19367"
   expect refusal(rows).contains("don't rise together")
 }
+
+type Spacing = Int where 1 <= it <= 100
+type Capacity = Int where 20 <= it <= 200
+
+// Rows from 300 K to about 1500 K, in units that are `sizes` times a kJ/mol and a J/(mol K).
+fn rows_in_units(spacing: Spacing, capacity: Capacity, sizes: (F64, F64), places: Int) -> Text {
+  var rows = ""
+  for index in 0..=1200 / spacing {
+    kelvin = F64(300 + index * spacing)
+    enthalpy = F64(capacity) * (kelvin - 300.0) / 1000.0 / sizes.0
+    entropy = (200.0 + F64(capacity) * (kelvin / 300.0).ln()) / sizes.1
+    rows.add("N2,gas,{kelvin},{enthalpy.to_fixed(places)},{entropy.to_fixed(places)}\n")
+  }
+
+  rows
+}
+
+test "however close the rows are, just the right units pass" (
+  spacing: Spacing,
+  capacity: Capacity,
+) {
+  for places in [1, 3] {
+    expect refusal(rows_in_units(spacing, capacity, (1.0, 1.0), places)) == "accepted"
+  }
+
+  for sizes in [(0.001, 1.0), (4.184, 1.0), (1.0, 1000.0), (1.0, 4.184), (1.0, 8.314)] {
+    expect refusal(rows_in_units(spacing, capacity, sizes, 6)).contains("don't rise together")
+  }
+}
