@@ -35,7 +35,8 @@
   two rows, or outside the range, isn't reported.
 - If carbon is supplied and the table has no soot, its column has `?` (blank in CSV), with a note.
 - A table is refused if a species' enthalpy or entropy falls as it warms, or if a product's two rise
-  out of step by more than a factor of 2, which usually means the wrong units.
+  out of step by more than a factor of 2 and 500 J/mol, over one step or a run of 2, 4, 8 and so on.
+  That usually means the wrong units. An inlet's units can't be checked.
 - If the table's products can't hold the atoms, as with a rich flame and no CO or H2, the row says so.
 - If an element's amount is too small for a float, under about 1e-323 mol, the row says so.
 - In a cool flame with exactly enough air, fractions under about 1e-10 only mean "a trace".

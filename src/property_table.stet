@@ -100,6 +100,7 @@ fn add_line(edit by_name: Map<Text, Species>, line: Line) {
   if edit by_name.get(line.name) is some(known) {
     if line.role != known.role { refuse("its earlier rows have the role {known.role.name}") }
     check_step(known.rows[known.rows.size - 1], row, line.role)
+    if line.role != :inlet { check_units(known.rows, row) }
     known.rows.push(row)
     return
   }
@@ -132,19 +133,31 @@ fn read_row(line: Line) -> Row {
   Row { kelvin: line.kelvin, properties }
 }
 
-// Checks that a row can follow the one before it, which catches many slips in typing and in units.
+// Checks that a row can follow the one before it, which catches many slips in typing.
 fn check_step(before: Row, row: Row, role: Role) {
   if row.kelvin <= before.kelvin { refuse("its temperatures have to rise from row to row") }
-  heat = row.properties.enthalpy - before.properties.enthalpy
-  if heat < 0.0 { refuse("its enthalpy falls as the temperature rises") }
-  if role == :inlet { return }
+  if row.properties.enthalpy < before.properties.enthalpy {
+    refuse("its enthalpy falls as the temperature rises")
+  }
 
-  gain = row.properties.entropy - before.properties.entropy
-  if gain < 0.0 { refuse("its entropy falls as the temperature rises") }
+  if role != :inlet and row.properties.entropy < before.properties.entropy {
+    refuse("its entropy falls as the temperature rises")
+  }
+}
 
-  // As dH = T dS, the heat over the gain in entropy lies between the two temperatures. The factor
-  // of 2 and the 500 J/mol leave room for coarsely rounded rows.
-  if heat < gain * before.kelvin / 2.0 - 500.0 or heat > gain * row.kelvin * 2.0 + 500.0 {
-    refuse("its enthalpy and entropy don't rise together: are they in kJ/mol and J/(mol K)?")
+// As dH = T dS, the heat between two rows over the gain in entropy lies between their temperatures.
+// The factor of 2 and the 500 J/mol leave room for coarse rounding. That would hide anything
+// between close rows, so this looks 1, 2, 4 and so on rows back.
+fn check_units(earlier: [Row], row: Row) {
+  var back = 1
+  while back <= earlier.size {
+    before = earlier[earlier.size - back]
+    heat = row.properties.enthalpy - before.properties.enthalpy
+    gain = row.properties.entropy - before.properties.entropy
+    if heat < gain * before.kelvin / 2.0 - 500.0 or heat > gain * row.kelvin * 2.0 + 500.0 {
+      refuse("its enthalpy and entropy don't rise together: are they in kJ/mol and J/(mol K)?")
+    }
+
+    back *= 2
   }
 }
