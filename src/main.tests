@@ -95,6 +95,16 @@ test "the note on soot" with scenarios {
   })
 }
 
+// The flames from 0.4 to 1.3 are too hot for the table, but the one at the limit isn't.
+test "soot's limit is found next to rows that are out of range" with scenarios {
+  with_tool(() => {
+    for range in ["--from 0.34 --to 0.35 --step 0.01", "--to 2", "--to 1"] {
+      expect run_command("table --fuel C2H2 --air O2 --pressure 5 {range} --csv").stderr
+        == "As the air is cut, soot becomes stable at an air ratio of 0.3468 and 3440.3 K.\n"
+    }
+  })
+}
+
 test "soot that's only an inlet isn't considered as a product" with scenarios {
   with_tool(() => {
     write_file("coke", samples.table_bytes.utf8_lossy().replace("C(s),soot", "C(s),inlet"))
