@@ -13,7 +13,9 @@ pub fn SootLimit.is_exact(self) -> Bool { (@more_air.ratio - @less_air.ratio).un
 
 // Returns a limit wherever soot comes or goes from one flame to the next.
 pub fn find_all(known: [Species], setup: Burner, runs: [Run]) -> List<SootLimit> {
+  proved require is_sweep(runs, known, setup)
   claim has_each_limit(result, runs.filter_map(run => side_of(run)), known, setup)
+  claim every limit in result { is_narrowest(limit, known, setup) }
 
   sides = runs.filter_map(run => side_of(run))
   var limits = List<SootLimit>()
@@ -65,6 +67,16 @@ fn narrow(known: [Species], setup: Burner, wide: SootLimit) -> SootLimit {
 
 // ## What the claims mean
 
+// The rows are this burner's, and their ratios rise.
+pub spec fn is_sweep(runs: [Run], known: [Species], setup: Burner) -> Bool {
+  (every run in runs { is_run_of(run, known, setup) })
+    and every i in 1..runs.size { runs[i - 1].ratio < runs[i].ratio }
+}
+
+spec fn is_run_of(run: Run, known: [Species], setup: Burner) -> Bool {
+  identical(run, sweep.run(known, setup, run.ratio))
+}
+
 // There's one limit for each change, in order, and no other.
 pub spec fn has_each_limit(
   limits: [SootLimit],
@@ -104,4 +116,17 @@ spec fn lies_between(
 // The side is the one that was given, or else the burner's flame at its ratio.
 spec fn is_real(side: Side, given: Side, known: [Species], setup: Burner) -> Bool {
   identical(side, given) or identical(side_of(sweep.run(known, setup, side.ratio)), some(side))
+}
+
+// The sides are a millionth apart, or else there's no flame a millionth inside either of them.
+pub spec fn is_narrowest(limit: SootLimit, known: [Species], setup: Burner) -> Bool {
+  (less, more) = (limit.less_air.ratio.units, limit.more_air.ratio.units)
+  less + 1 == more
+    or (has_no_flame(less + 1, known, setup) and has_no_flame(more - 1, known, setup))
+}
+
+spec fn has_no_flame(millionths: Int, known: [Species], setup: Burner) -> Bool {
+  any run: Run {
+    is_run_of(run, known, setup) and run.ratio.units == millionths and run.outcome is :unsolved(_)
+  }
 }

@@ -58,3 +58,16 @@ test "the search stops where the flame is out of range" {
   [limit] = limits(known, "CH4", [0.2, 1, 1.8]) else panic("there's one limit")
   expect (limit.less_air.ratio, limit.more_air.ratio) == (0.2, 1.8) and not limit.is_exact()
 }
+
+// Methane's flame warms from about 600 K at 0.01 to 2223 K at 1, and cools to about 1140 K at 3.
+test "a limit that's within the table is found, whichever flames around it aren't" {
+  (coldest, hottest) = (each(250.0, 900.0), each(1000.0, 1400.0, 2000.0))
+  var known = samples.all()
+  known[0].rows = known[0].rows.filter(row => coldest <= row.kelvin <= hottest)
+  rich: Ratio = each(0.01, 0.3)
+  leaner: List<Ratio> = each([0.31], [1], [1.8], [3], [0.5, 1], [1, 3])
+
+  found = limits(known, "CH4", [rich] + leaner)
+  expect found.size == 1
+  expect found[0].is_exact() and 0.3042 < found[0].less_air.ratio < 0.3043
+}
