@@ -9,6 +9,12 @@
   the answer without saying so.
 - **Is soot only noted, or does it take part?** It takes part. Where it's stable, its carbon leaves
   the gas and its enthalpy counts, since a gas-only mixture isn't the lowest free energy there.
+- **Should soot be looked for where the rows show no sign of it?** It isn't, so a sooty band between
+  two clean rows, or past the last row, isn't reported. `--fuel CH4,H2:3 --from 0.05` misses one from
+  0.079 to 0.143. A fixed scan in steps of 0.01 would find most, and take about ten times as long.
+- **Are two spellings of the same atoms two gases?** Yes, unless they differ only by `(g)`, since
+  HCN and HNC are. So a table with both `OH` and `HO` counts one gas twice, which cools hydrogen in
+  oxygen by 55 K. To refuse that, the table would have to mark its isomers.
 
 ## Rules that must always hold
 1. My formulas are counted exactly, however their parentheses nest, or else they're refused.
@@ -31,8 +37,8 @@
   2^63 - 1, and parentheses nested 1,000 deep.
 - Soot is the only product that isn't a gas. Water never condenses, and there's no ash.
 - Soot under one ten-billionth of the carbon counts as none.
-- Soot's limit is looked for only between rows that differ, so a sooty band that lies wholly between
-  two rows, or outside the range, isn't reported.
+- Soot's limit is looked for between neighboring rows that differ in soot, in having a flame, or in
+  why they have none. If it's among flames that are unknown, the nearest known ones are given.
 - If carbon is supplied and the table has no soot, its column has `?` (blank in CSV), with a note.
 - A table is refused if a species' enthalpy or entropy falls as it warms, or if a product's two rise
   out of step by more than a factor of 2 and 500 J/mol, over one step or a run of 2, 4, 8 and so on.

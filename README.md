@@ -79,9 +79,10 @@ flame temperatures to within 5 K, but use data of your own for design work.
   there holds less energy than the feed. The same goes, the other way round, for too cold. If it's
   said that one product's rows end before another's start, they do. That a flame beyond the table
   gets one of these reasons, and not some other, is only tested.
-- There's one soot limit between each two neighboring flames of which just one has soot, and no
-  other. Its two sides are real flames, one with soot and one without. That they're narrowed to a
-  millionth of an air ratio is only tested.
+- There's a soot limit between any two rows' flames of which just one has soot. Limits lie within
+  the rows and don't overlap. Each one's sides are real flames, one with soot and one without. They're
+  a millionth of an air ratio apart, or else there's no flame a millionth inside either. Finding a
+  limit that the rows' own flames don't show, next to a row that's out of range, is only tested.
 
 **Checked on every run.** A row whose answer fails one of these has no numbers. It's proved that
 every row's flame meets them, for that row's feed and the burner's pressure. src/laws.stet states

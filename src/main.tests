@@ -89,16 +89,23 @@ test "the note on soot" with scenarios {
 
     // This flame is too hot for the table between the ratios that soot and those that don't.
     expect run_command(
-      "table --fuel C2H2 --air O2 --pressure 5 --from 0.1 --to 5 --step 0.7"
+      "table --fuel C2H2 --air O2 --pressure 30 --from 0.1 --to 5 --step 0.7"
     ).stdout
-      .contains("As the air is cut, soot becomes stable somewhere between air ratios of 0.1 and")
+      .contains(
+        "As the air is cut, soot becomes stable somewhere between air ratios of 0.267956 and 2.212658,"
+      )
   })
 }
 
 // The flames from 0.4 to 1.3 are too hot for the table, but the one at the limit isn't.
 test "soot's limit is found next to rows that are out of range" with scenarios {
   with_tool(() => {
-    for range in ["--from 0.34 --to 0.35 --step 0.01", "--to 2", "--to 1"] {
+    for range in [
+      "--from 0.34 --to 0.35 --step 0.01",
+      "--to 2",
+      "--to 1",
+      "--from 0.1 --to 5 --step 0.7",
+    ] {
       expect run_command("table --fuel C2H2 --air O2 --pressure 5 {range} --csv").stderr
         == "As the air is cut, soot becomes stable at an air ratio of 0.3468 and 3440.3 K.\n"
     }

@@ -5,33 +5,65 @@ import ./sweep { Ratio, Run }
 
 pub data Side { ratio: Ratio, kelvin: F64, has_soot: Bool }
 
-// Soot is stable on just one side. The sides are as close as two ratios can be, unless the search
-// met a ratio that has no flame.
+// Soot is stable on just one side. The sides are as close as two ratios can be, unless ratios that
+// have no flame keep them apart.
 pub data SootLimit { less_air: Side, more_air: Side }
 
 pub fn SootLimit.is_exact(self) -> Bool { (@more_air.ratio - @less_air.ratio).units == 1 }
 
-// Returns a limit wherever soot comes or goes from one flame to the next.
+// Returns the limits that are found between the rows, in order.
 pub fn find_all(known: [Species], setup: Burner, runs: [Run]) -> List<SootLimit> {
   proved require is_sweep(runs, known, setup)
-  claim has_each_limit(result, runs.filter_map(run => side_of(run)), known, setup)
+  claim every limit in result { is_real(limit, known, setup) }
   claim every limit in result { is_narrowest(limit, known, setup) }
+  claim every limit in result { lies_between(limit, runs[0], runs[runs.size - 1]) }
+  claim are_in_order(result)
+  claim has_each_change(result, runs)
 
-  sides = runs.filter_map(run => side_of(run))
-  var limits = List<SootLimit>()
-  for index in 1..sides.size {
-    invariant limits.size == changes(sides, index).size
-    invariant every k, at in changes(sides, index) {
-      lies_between(limits[k], sides[at - 1], sides[at], known, setup)
-    }
+  first = runs.first() else return []
+  var walk = Walk { start: first.ratio, last_flame: side_of(first) }
+  for index in 1..runs.size {
+    invariant walk.start == first.ratio and walk.is_at(runs[index - 1], known, setup)
+    invariant every run in runs[..index] { walk.has_passed(run) }
+    invariant has_each_change(walk.limits, runs[..index])
 
-    (less_air, more_air) = (sides[index - 1], sides[index])
-    if less_air.has_soot != more_air.has_soot {
-      limits.push(narrow(known, setup, SootLimit { less_air, more_air }))
-    }
+    walk.cross(known, setup, runs[index - 1], runs[index])
   }
 
-  limits
+  walk.limits
+}
+
+// Goes from less air to more, and notes a limit wherever a flame differs in soot from the last.
+type Walk { start: Ratio, last_flame: Side?, limits: List<SootLimit> = [] }
+
+// Goes on from `less` to `more`, halving the step for as long as its ends differ. They also differ
+// if one is out of range, since the flames that lead up to it may hold a limit.
+fn Walk.cross(edit self, known: [Species], setup: Burner, less: Run, more: Run) {
+  proved require @is_at(less, known, setup)
+  proved require is_run_of(more, known, setup) and less.ratio < more.ratio
+  claim @is_at(more, known, setup) and @follows(old self)
+
+  width = more.ratio - less.ratio
+  if width.units > 1 and not are_alike(less, more) {
+    middle = sweep.run(known, setup, less.ratio + width.div(2, :down))
+    @cross(known, setup, less, middle)
+    @cross(known, setup, middle, more)
+    return
+  }
+
+  more_air = side_of(more) else return
+  if @last_flame is some(less_air) and less_air.has_soot != more_air.has_soot {
+    @limits.push(SootLimit { less_air, more_air })
+  }
+
+  @last_flame = more_air
+}
+
+fn are_alike(one: Run, other: Run) -> Bool {
+  match one.outcome {
+    :burns(found) => other.flame()?.has_soot() == found.has_soot()
+    :unsolved(why) => other.outcome is :unsolved(other_why) and other_why == why
+  }
 }
 
 fn side_of(run: Run) -> Side? {
@@ -47,24 +79,6 @@ fn side_of(run: Run) -> Side? {
   Side { ratio: run.ratio, kelvin: found.kelvin, has_soot: found.has_soot() }
 }
 
-fn narrow(known: [Species], setup: Burner, wide: SootLimit) -> SootLimit {
-  require wide.less_air.has_soot != wide.more_air.has_soot
-  claim lies_between(result, wide.less_air, wide.more_air, known, setup)
-
-  var limit = wide
-  while not limit.is_exact() {
-    ratio = limit.less_air.ratio + (limit.more_air.ratio - limit.less_air.ratio).div(2, :down)
-    middle = side_of(sweep.run(known, setup, ratio)) else break
-    if middle.has_soot == wide.less_air.has_soot {
-      limit.less_air = middle
-    } else {
-      limit.more_air = middle
-    }
-  }
-
-  limit
-}
-
 // ## What the claims mean
 
 // The rows are this burner's, and their ratios rise.
@@ -77,45 +91,18 @@ spec fn is_run_of(run: Run, known: [Species], setup: Burner) -> Bool {
   identical(run, sweep.run(known, setup, run.ratio))
 }
 
-// There's one limit for each change, in order, and no other.
-pub spec fn has_each_limit(
-  limits: [SootLimit],
-  sides: [Side],
-  known: [Species],
-  setup: Burner,
-) -> Bool {
-  positions = changes(sides, sides.size)
-  limits.size == positions.size and every k, at in positions {
-    lies_between(limits[k], sides[at - 1], sides[at], known, setup)
+// Both sides are this burner's flames, and just one has soot.
+pub spec fn is_real(limit: SootLimit, known: [Species], setup: Burner) -> Bool {
+  is_flame(limit.less_air, known, setup)
+    and is_flame(limit.more_air, known, setup)
+    and limit.less_air.has_soot != limit.more_air.has_soot
+    and limit.less_air.ratio < limit.more_air.ratio
+}
+
+spec fn is_flame(side: Side, known: [Species], setup: Burner) -> Bool {
+  any run: Run {
+    is_run_of(run, known, setup) and identical(side_of(run), some(side))
   }
-}
-
-// The positions before `end` at which a flame differs in soot from the one before it.
-spec fn changes(sides: [Side], end: Int) -> [Int] {
-  claim every at in result { 1 <= at < sides.size }
-
-  range_list(1, end).filter(at => at < sides.size and sides[at - 1].has_soot != sides[at].has_soot)
-}
-
-// The limit is between the two flames, and has its soot on the same side as they do.
-spec fn lies_between(
-  limit: SootLimit,
-  less: Side,
-  more: Side,
-  known: [Species],
-  setup: Burner,
-) -> Bool {
-  is_real(limit.less_air, less, known, setup)
-    and is_real(limit.more_air, more, known, setup)
-    and limit.less_air.has_soot == less.has_soot
-    and limit.more_air.has_soot == more.has_soot
-    and (less.ratio >= more.ratio
-      or less.ratio <= limit.less_air.ratio < limit.more_air.ratio <= more.ratio)
-}
-
-// The side is the one that was given, or else the burner's flame at its ratio.
-spec fn is_real(side: Side, given: Side, known: [Species], setup: Burner) -> Bool {
-  identical(side, given) or identical(side_of(sweep.run(known, setup, side.ratio)), some(side))
 }
 
 // The sides are a millionth apart, or else there's no flame a millionth inside either of them.
@@ -129,4 +116,70 @@ spec fn has_no_flame(millionths: Int, known: [Species], setup: Burner) -> Bool {
   any run: Run {
     is_run_of(run, known, setup) and run.ratio.units == millionths and run.outcome is :unsolved(_)
   }
+}
+
+pub spec fn lies_between(limit: SootLimit, less: Run, more: Run) -> Bool {
+  less.ratio <= limit.less_air.ratio and limit.more_air.ratio <= more.ratio
+}
+
+// No two limits overlap, so none is given twice.
+pub spec fn are_in_order(limits: [SootLimit]) -> Bool {
+  every i in 1..limits.size { limits[i - 1].more_air.ratio <= limits[i].less_air.ratio }
+}
+
+// There's a limit between any two rows' flames of which just one has soot.
+pub spec fn has_each_change(limits: [SootLimit], runs: [Run]) -> Bool {
+  every j, more in runs {
+    every less in runs[..j] {
+      if side_of(less) is some(one)
+          and side_of(more) is some(other)
+          and one.has_soot != other.has_soot {
+        any limit in limits { lies_between(limit, less, more) }
+      }
+    }
+  }
+}
+
+// ## What the walk keeps true
+
+// The walk has come as far as this run, and its limits so far are right.
+spec fn Walk.is_at(self, run: Run, known: [Species], setup: Burner) -> Bool {
+  is_run_of(run, known, setup)
+    and @start <= run.ratio
+    and if @last_flame is some(last) {
+      is_flame(last, known, setup)
+        and @start <= last.ratio
+        and are_in_order(@limits)
+        and (every limit in @limits {
+          is_real(limit, known, setup)
+            and is_narrowest(limit, known, setup)
+            and @start <= limit.less_air.ratio
+            and limit.more_air.ratio <= last.ratio
+        })
+        and if side_of(run) is some(side) {
+          identical(last, side)
+        } else {
+          last.ratio < run.ratio and has_no_flame(last.ratio.units + 1, known, setup)
+        }
+    } else {
+      side_of(run) is none and @limits.is_empty()
+    }
+}
+
+// If the run has a flame, the last flame is like it in soot, or else a limit has been noted since.
+spec fn Walk.has_passed(self, run: Run) -> Bool {
+  side = side_of(run) else return true
+  @last_flame is some(last)
+    and side.ratio <= last.ratio
+    and (side.has_soot == last.has_soot
+      or (@limits.last() is some(limit) and side.ratio <= limit.less_air.ratio))
+}
+
+spec fn Walk.follows(self, earlier: Walk) -> Bool {
+  @start == earlier.start
+    and earlier.limits.size <= @limits.size
+    and (every i, limit in earlier.limits { identical(@limits[i], limit) })
+    and every run: Run {
+      if earlier.has_passed(run) { @has_passed(run) }
+    }
 }

@@ -52,11 +52,25 @@ test "there's no limit if the rows agree" {
   expect limits(samples.all(), each("CH4", "H2"), [0.4, 1]).is_empty()
 }
 
-test "the search stops where the flame is out of range" {
+test "the search goes on past a flame that's out of range" {
   var known = samples.all()
   known[0].rows = known[0].rows.filter(row => row.kelvin <= 2000.0)
   [limit] = limits(known, "CH4", [0.2, 1, 1.8]) else panic("there's one limit")
-  expect (limit.less_air.ratio, limit.more_air.ratio) == (0.2, 1.8) and not limit.is_exact()
+  expect (limit.less_air.ratio, limit.more_air.ratio) == (0.304269, 0.30427)
+}
+
+test "a limit that's beyond the table is given by the nearest flames that aren't" {
+  var known = samples.all()
+  known[0].rows = known[0].rows.filter(row => row.kelvin <= 900.0)
+  [limit] = limits(known, "CH4", each([0.1, 6], [0.1, 1, 2, 6])) else panic("there's one limit")
+  expect limit.less_air.has_soot and not limit.more_air.has_soot and not limit.is_exact()
+  expect [limit.less_air, limit.more_air].all(side => 899.99 < side.kelvin <= 900.0)
+}
+
+test "a flame that leaves the table isn't taken for a limit" {
+  var known = samples.all()
+  known[0].rows = known[0].rows.filter(row => row.kelvin <= 900.0)
+  expect limits(known, "CH4", each([0.1, 1], [1, 6], [1, 2])).is_empty()
 }
 
 // Methane's flame warms from about 600 K at 0.01 to 2223 K at 1, and cools to about 1140 K at 3.
