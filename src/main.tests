@@ -304,3 +304,10 @@ test "a reader that goes away ends the tool with 141" with scenarios {
     expect process.wait_for_exit(1m) == 141
   })
 }
+
+test "a range with more rows than could be held is refused" with scenarios {
+  with_tool(() => {
+    expect run_command("table --fuel CH4 --to 9000000000 --step 0.001")
+      == refused("the range has over 10 million rows, so use a larger --step (see --help)")
+  })
+}
