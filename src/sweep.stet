@@ -12,9 +12,13 @@ pub fn to_float(ratio: Ratio) -> F64 { F64(ratio.units) / 1e6 }
 pub type Outcome = burns(Flame) | unsolved(NoFlame)
 pub data Run { ratio: Ratio, air_moles: F64, outcome: Outcome }
 
+// Every row is held in memory, at about 2 KB each.
+pub const max_rows = 10_000_000
+
 // Returns first, first + step and so on, as far as `last`.
 pub fn ratios(first: Ratio, last: Ratio, step: Ratio) -> List<Ratio> {
   require 0 < first <= last and step > 0
+  claim result.size <= max_rows
   claim every index, ratio in result { ratio == first + step * index }
   claim result.last() is some(top) and top <= last < top + step
 
