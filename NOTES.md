@@ -15,6 +15,8 @@
 - **Are two spellings of the same atoms two gases?** Yes, unless they differ only by `(g)`, since
   HCN and HNC are. So a table with both `OH` and `HO` counts one gas twice, which cools hydrogen in
   oxygen by 55 K. To refuse that, the table would have to mark its isomers.
+- **How many rows may a range have?** Over 10 million are refused. All rows are held in memory, at
+  about 2 KB each, so a small machine can run out sooner. CSV could be printed as it's worked out.
 
 ## Rules that must always hold
 1. My formulas are counted exactly, however their parentheses nest, or else they're refused.
@@ -30,7 +32,7 @@
   though they still react. A fuel that needs no oxygen, or air with none to spare, is refused.
   That includes a blend whose own fuel and oxygen cancel to within one part in 10^13.
 - Air ratios are above 0 and have at most 6 decimal places. The last row is the last step that
-  doesn't pass `--to`. All rows are held in memory, so a range of many millions can run out of it.
+  doesn't pass `--to`.
 - A species with 0 parts in a blend supplies nothing, and one with no number has 1 part.
 - A count is a whole number with no leading 0, so `C02` and `CH1.8` are refused (write `C5H9`).
   So are symbols that aren't in the periodic table, charges, square brackets, a total over

@@ -25,7 +25,10 @@ data Options {
   last: AirRatio = 2,  // the last air ratio
   step: AirRatio = 0.1,  // the step between air ratios
   csv: Bool,  // print CSV, with every gas and more digits
-} where first <= last, "--from is above --to"
+}
+  where first <= last, "--from is above --to",
+    (last - first).units / step.units < sweep.max_rows,
+    "the range has over 10 million rows, so use a larger --step"
 
 Options is cli.Cli {
   properties as "TABLE",

@@ -306,8 +306,13 @@ test "a reader that goes away ends the tool with 141" with scenarios {
 }
 
 test "a range with more rows than could be held is refused" with scenarios {
+  too_many = refused("the range has over 10 million rows, so use a larger --step (see --help)")
   with_tool(() => {
-    expect run_command("table --fuel CH4 --to 9000000000 --step 0.001")
-      == refused("the range has over 10 million rows, so use a larger --step (see --help)")
+    expect run_command("table --fuel CH4 --to 9000000000 --step 0.001") == too_many
+
+    // The longest range gets as far as looking for its table.
+    expect run_command("absent --fuel CH4 --from 1 --step 1 --to 10000001") == too_many
+    expect run_command("absent --fuel CH4 --from 1 --step 1 --to 10000000.9")
+      == refused("absent: no such file or folder")
   })
 }

@@ -18,6 +18,7 @@ pub const max_rows = 10_000_000
 // Returns first, first + step and so on, as far as `last`.
 pub fn ratios(first: Ratio, last: Ratio, step: Ratio) -> List<Ratio> {
   require 0 < first <= last and step > 0
+  proved require (last - first).units / step.units < max_rows
   claim result.size <= max_rows
   claim every index, ratio in result { ratio == first + step * index }
   claim result.last() is some(top) and top <= last < top + step
