@@ -74,3 +74,7 @@ test "a gas that's always under 0.001% is named in place of a column" {
 test "nothing is said of soot if there's no flame" {
   expect soot_notes(results_of([:unsolved(:not_converged)])).is_empty()
 }
+
+test "a large ratio keeps its last digits" {
+  expect ratio_text(100000000000.000001, 6) == "100000000000.000001"
+}
