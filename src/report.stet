@@ -135,7 +135,13 @@ fn places_needed(ratio: Ratio) -> Int {
   decimals?.size else 0
 }
 
-fn ratio_text(ratio: Ratio, places: Int) -> Text { sweep.to_float(ratio).to_fixed(places) }
+fn ratio_text(ratio: Ratio, places: Int) -> Text {
+  require 1 <= places <= Ratio.places
+
+  rounded = ratio.round(places, :half_up) else panic("no ratio rounds up past the largest")
+  digits = rounded.text()
+  digits.first_bytes(digits.size - (Ratio.places - places))
+}
 
 // Stable soot never looks like none.
 fn soot_cell(found: Flame) -> Text {

@@ -77,4 +77,15 @@ test "nothing is said of soot if there's no flame" {
 
 test "a large ratio keeps its last digits" {
   expect ratio_text(100000000000.000001, 6) == "100000000000.000001"
+  expect ratio_text(9223372036854.775807, 4) == "9223372036854.7758"
+}
+
+test "a limit's ratio is rounded to the nearest" {
+  expect ratio_text(each(0.99995, 1.000049), 4) == "1.0000"
+}
+
+test "a row's ratio reads back as itself" (ratio: Ratio) {
+  run = Run { ratio, air_moles: 2.0, outcome: :unsolved(:not_converged) }
+  row = grid(Results { runs: [run], soot_limits: [], is_soot_unknown: false }, []).lines()[2]
+  expect Ratio.read(row.trim().cut(' ').0) == ratio
 }

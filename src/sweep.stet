@@ -7,7 +7,7 @@ import ./species { Species }
 // A decimal, so that steps of 0.1 land exactly on the last ratio.
 pub type Ratio = Decimal(6)
 
-pub fn to_float(ratio: Ratio) -> F64 { F64(ratio.units) / 1e6 }
+fn to_float(ratio: Ratio) -> F64 { F64(ratio.units) / 1e6 }
 
 pub type Outcome = burns(Flame) | unsolved(NoFlame)
 pub data Run { ratio: Ratio, air_moles: F64, outcome: Outcome }
