@@ -32,6 +32,9 @@ expect_text err 'no such file or folder'
 if [ -w /dev/full ]; then
   expect_exit 3 sh -c '"$PROGRAM" table.csv --fuel CH4 > /dev/full'
   expect_text err 'the output is incomplete'
+
+  # With --csv, standard error is the only place that has soot's limit.
+  expect_exit 3 sh -c '"$PROGRAM" table.csv --fuel CH4 --csv 2> /dev/full'
 fi
 
 expect_exit 0 "$PROGRAM" --help
