@@ -33,7 +33,8 @@ Liquid octane, and then natural gas in preheated air at 10 bar, as CSV:
 
 A row that has no flame says why, as in `out of range: above 3500 K, where the table ends for O2`,
 and the other rows are still printed. The exit code is 0 if every row has a flame, 1 if some don't,
-2 for a bad option, inlet or table, and 3 if the output couldn't be written.
+2 for a bad option, inlet or table, 3 if the output or the note on soot couldn't be written, and 141 if
+the output's reader went away.
 
 ## The table
 It's a CSV file with a row for each species and temperature, and each species' temperatures rise.

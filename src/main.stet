@@ -80,7 +80,11 @@ fn run(options: Options) -> Bool {
   }
 
   if options.csv {
-    for note in report.soot_notes(results) { io.print_error(note) }
+    for note in report.soot_notes(results) {
+      if Stderr.write("{note}\n") is :failed(_) {
+        fail Failure.write_failed("the note on soot couldn't be written")
+      }
+    }
   }
 
   results.runs.all(one => one.outcome is :burns(_))
