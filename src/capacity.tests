@@ -1,3 +1,5 @@
+import tasks
+
 // The elements are C, H and O, and the products are CO2, H2O and O2.
 const complete: List<List<Int>> = [[1, 0, 2], [0, 2, 1], [0, 0, 2]]
 
@@ -14,6 +16,34 @@ test "a supply that misses only by rounding fits" {
 test "even a trace of an element has to go somewhere" {
   expect leftover_element([2.0, 1e-300], [[2, 0]]) == 1
   expect leftover_element([2.0], []) == 0
+}
+
+// The first cycles if a tie always goes to the first row, and the second if it goes to the last.
+test "ties don't send the search round in circles" {
+  products: List<List<Int>> = each(
+    [
+      [9, 3, 9, 1, 6, 2],
+      [20, 3, 8, 2, 0, 8],
+      [2, 0, 3, 1, 0, 0],
+      [0, 3, 20, 20, 1, 0],
+      [3, 1, 3, 1, 8, 8],
+      [20, 0, 8, 2, 3, 0],
+      [1, 8, 1, 2, 0, 1],
+      [3, 20, 0, 0, 3, 3],
+    ],
+    [
+      [3, 5, 7, 6, 7],
+      [0, 8, 3, 1, 2],
+      [2, 20, 1, 8, 0],
+      [0, 3, 2, 2, 3],
+      [20, 20, 8, 8, 8],
+      [1, 20, 3, 2, 2],
+      [8, 20, 20, 0, 0],
+    ],
+  )
+  supply = products[0].map(count => F64(count))
+  limits = tasks.Limits { cpu: :total(5s) }
+  expect tasks.isolated(limits: limits, () => leftover_element(supply, products)) is none
 }
 
 type Few = Int where 0 <= it <= 5

@@ -205,6 +205,14 @@ test "bad input is refused before anything is printed" with scenarios {
   })
 }
 
+test "a long formula doesn't crowd out the reason that it's refused" with scenarios {
+  name = "CH2".repeat(1000) + "x"
+  reason = "at character 3001, expected an element's symbol or an opening parenthesis"
+  with_tool(() => {
+    expect run_command("table --fuel {name}") == refused("fuel: {name}: {reason}")
+  })
+}
+
 type Few = Int where 0 <= it <= 3
 type Kelvin = Int where 300 <= it <= 900
 type Percent = Int where 5 <= it <= 150
