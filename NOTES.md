@@ -47,4 +47,5 @@
   That usually means the wrong units. An inlet's units can't be checked.
 - If the table's products can't hold the atoms, as with a rich flame and no CO or H2, the row says so.
 - If an element's amount is too small for a float, under about 1e-323 mol, the row says so.
+- With more than about 1e50 mol of air for a mole of fuel, the search may fail, and the row says so.
 - In a cool flame with exactly enough air, fractions under about 1e-10 only mean "a trace".

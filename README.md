@@ -33,8 +33,8 @@ Liquid octane, and then natural gas in preheated air at 10 bar, as CSV:
 
 A row that has no flame says why, as in `out of range: above 3500 K, where the table ends for O2`,
 and the other rows are still printed. The exit code is 0 if every row has a flame, 1 if some don't,
-2 for a bad option, inlet or table, 3 if the output or the note on soot couldn't be written, and 141 if
-the output's reader went away.
+2 for a bad option, inlet or table, 3 if the output or the note on soot couldn't be written, and 141
+if the output's reader went away.
 
 ## The table
 It's a CSV file with a row for each species and temperature, and each species' temperatures rise.
@@ -74,8 +74,9 @@ flame temperatures to within 5 K, but use data of your own for design work.
 - A flame lists a gas only if all of its elements are in the feed, and lists every such gas. It has
   soot only if the table does and the feed has carbon.
 - A species' properties are found only from its first row's temperature to its last's, and are
-  interpolated only between rows on either side. An inlet outside its rows is refused. A flame's
-  temperature is within the rows of every possible product. The interpolated values are only tested.
+  interpolated only between rows on either side. An inlet outside its rows is refused, unless it has
+  0 parts. A flame's temperature is within the rows of every possible product. The interpolated
+  values are only tested.
 - A flame is called too hot only at the last row of a possible product, and only if the equilibrium
   there holds less energy than the feed. The same goes, the other way round, for too cold. If it's
   said that one product's rows end before another's start, they do. That a flame beyond the table
@@ -95,7 +96,8 @@ them from the table's formulas and properties, with sums and limits that the sol
 - The energy balances to 0.01 J for each mole of atoms, which is about 0.001 K.
 
 **Only tested:** that the search finds an answer, whether the products can hold the atoms, the
-options, the exit codes, and all of the printing, including the notes on soot. The tests use flames
-that can be worked out by hand, well-known flame temperatures, a separate solver's results, and
-made-up gases that are hard to balance. For generated command lines, src/audit.tests also checks the
-printed rows' atoms, energy and equilibrium, with none of the program's code.
+options and that each reaches the right inlet, the table's units, the exit codes, and all of the
+printing, including the notes on soot. The tests use flames that can be worked out by hand,
+well-known flame temperatures, a separate solver's results, and made-up gases that are hard to
+balance. For generated command lines, src/audit.tests also checks the printed rows' atoms, energy
+and equilibrium, with none of the program's code.
