@@ -1,33 +1,31 @@
 # Notes
 
 ## Open questions about the spec
-- **Where does a fuel's own enthalpy come from?** The spec gives a table for the products only, and
-  a formula doesn't fix a heat of formation. So the inlets have to be in the same table. One row is
-  enough for a fuel that always enters at one temperature.
-- **What if only some products' rows reach the flame's temperature?** The flame is reported as out
-  of range, with the name of the product whose rows end first. Dropping that product would change
-  the answer without saying so.
-- **Is soot only noted, or does it take part?** It takes part. Where it's stable, its carbon leaves
-  the gas and its enthalpy counts, since a gas-only mixture isn't the lowest free energy there.
-- **Should soot be looked for where the rows show no sign of it?** It isn't, so a sooty band between
-  two clean rows, or past the last row, isn't reported. `--fuel CH4,H2:3 --from 0.05` misses one from
-  0.079 to 0.143. A fixed scan in steps of 0.01 would find most, and take about ten times as long.
-- **Are two spellings of the same atoms two gases?** Yes, unless they differ only by `(g)`, since
-  HCN and HNC are. So a table with both `OH` and `HO` counts one gas twice, which cools hydrogen in
-  oxygen by 55 K. To refuse that, the table would have to mark its isomers.
-- **How many rows may a range have?** Over 10 million are refused. All rows are held in memory, at
-  about 2 KB each, so a small machine can run out sooner. CSV could be printed as it's worked out.
+None.
 
 ## Rules that must always hold
 1. My formulas are counted exactly, however their parentheses nest, or else they're refused.
 2. I never see a product with an element that I didn't supply, and no other product is left out.
 3. No number that I'm given rests on properties from beyond the ends of my table.
 4. Every atom that goes in comes out, and no amount is negative.
-5. The exhaust holds the same energy as the inlets did.
+5. A flame holds the same energy as the inlets did.
 6. No other mixture of my products has a lower free energy at that temperature.
 7. I'm told of soot where it's stable, and only there.
+8. The books balance: heat, flue and unburnt add up to the heating values of the fuel and the air,
+   plus what it took to bring both from 298.15 K to their inlet temperatures, within rounding.
+9. The exhaust at my exit temperature keeps every rule that a flame's does, except that it holds the
+   inlets' energy less the heat that I'm told of.
 
 ## Other rules that a user would notice
+- The inlets' enthalpies come from the same table as the products'. One row is enough for a fuel
+  that always enters at one temperature.
+- If only some products' rows reach a flame's temperature, it's out of range, with the name of the
+  product whose rows end first. That product is never dropped.
+- Soot takes part: where it's stable, its carbon leaves the gas and its enthalpy counts.
+- Soot isn't looked for between two clean rows, or past the last row.
+- Two spellings of the same atoms are two gases, as HCN and HNC are, unless they differ only by `(g)`.
+- A range of over 10 million rows is refused. All rows are held in memory, at about 2 KB each, so a
+  small machine can run out sooner.
 - An air ratio of 1 has the oxygen to make CO2, H2O and SO2. Other elements count as needing none,
   though they still react. A fuel that needs no oxygen, or air with none to spare, is refused.
   That includes a blend whose own fuel and oxygen cancel to within one part in 10^13.
@@ -49,3 +47,16 @@
 - If an element's amount is too small for a float, under about 1e-323 mol, the row says so.
 - With more than about 1e50 mol of air for a mole of fuel, the search may fail, and the row says so.
 - In a cool flame with exactly enough air, fractions under about 1e-10 only mean "a trace".
+
+With `--exit-temp`:
+- Soot, its limits and the gases are the exhaust's, so the lines above on those go by exhausts, and
+  not by flames. An unknown flame hides nothing but its own temperature.
+- An exit temperature outside a possible product's rows is refused, even soot's where it isn't
+  stable. The product that's named is the one whose rows start last, or end first.
+- A lower heating value is a mixture's enthalpy less that of the CO2, steam, SO2 and N2 that it would
+  burn to, all at 298.15 K. Each is the first species with those atoms and the role `gas`, and is
+  needed if either inlet supplies its C, H, S or N. Oxygen and other elements count as ending with no
+  enthalpy, so an exhaust with HCl can have a negative Unburnt.
+- The percents need every fuel with more than 0 parts, every possible product and each needed gas at
+  298.15 K. They don't need a species that's only in the air. They also need a heating value above 0.
+- A number that rounds to zero has no minus sign.

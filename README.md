@@ -36,6 +36,9 @@ and the other rows are still printed. The exit code is 0 if every row has a flam
 2 for a bad option, inlet or table, 3 if the output or the note on soot couldn't be written, and 141
 if the output's reader went away.
 
+**A sooty band between two clean rows needs a finer `--step` to be seen.** For example,
+`--fuel CH4,H2:3 --from 0.05` misses one from 0.079 to 0.143, which `--step 0.01` finds.
+
 ## The table
 It's a CSV file with a row for each species and temperature, and each species' temperatures rise.
 
