@@ -1,4 +1,5 @@
-// Finds the temperature at which the equilibrium exhaust holds the same energy as the feed.
+// Finds the temperature at which the equilibrium exhaust holds the same energy as the feed, or the
+// heat that it gives up to reach some other temperature.
 part proofs/flame
 
 import math
@@ -29,6 +30,10 @@ pub fn Flame.fraction(self, name: Str) -> F64 {
   gas = @gases.first_where(gas => gas.name == name) else return 0.0
   gas.moles / @gas_moles()
 }
+
+// An exhaust that has given up `heat` joules of its feed's energy, or gained them if that's
+// negative.
+pub data Cooled { exhaust: Flame, heat: F64 }
 
 pub type NoFlame =
   | too_cold(Limit)
@@ -68,6 +73,24 @@ type Chemistry {
   claim identical(@elements, @feed.atoms.keys()) and identical(@supply, @feed.atoms.values())
   claim identical(@gases, laws.gases_for(@known, @feed))
   claim identical(@soot, laws.soot_for(@known, @feed))
+
+fn Chemistry.new(known: [Species], feed: Stream, bar: F64, possible: [Species]) -> Chemistry {
+  proved require identical(
+    possible,
+    known.filter(one => one.role != :inlet and products.is_made_of(one, feed.atoms)),
+  )
+
+  proof filter_twice(known, feed)
+  Chemistry {
+    known,
+    feed,
+    elements: feed.atoms.keys(),
+    supply: feed.atoms.values(),
+    bar,
+    gases: possible.filter(one => one.role == :gas),
+    soot: possible.first_where(one => one.role == :soot),
+  }
+}
 
 pub fn solve(known: [Species], feed: Stream, bar: F64) -> Flame {
   // The exhaust has a gas only if all of its elements were supplied, and has every such gas.
@@ -121,17 +144,7 @@ pub fn solve(known: [Species], feed: Stream, bar: F64) -> Flame {
   }
 
   possible = products.possible(known, feed.atoms)
-  proof filter_twice(known, feed)
-  chemistry = Chemistry {
-    known,
-    feed,
-    elements: feed.atoms.keys(),
-    supply: feed.atoms.values(),
-    bar,
-    gases: possible.filter(one => one.role == :gas),
-    soot: possible.first_where(one => one.role == :soot),
-  }
-
+  chemistry = Chemistry(known, feed, bar, possible)
   chemistry.check_room(possible)
   (start, end) = products.shared_range(possible)
 
@@ -143,6 +156,46 @@ pub fn solve(known: [Species], feed: Stream, bar: F64) -> Flame {
   found = chemistry.balance_energy(start, end) catch NotConverged(_) { fail NoFlame.not_converged }
   proof names_match(found, known, feed)
   found
+}
+
+// The equilibrium at this temperature, and the heat that has to leave for the feed to end there.
+pub fn solve_at(known: [Species], feed: Stream, bar: F64, kelvin: F64) -> Cooled {
+  claim if succeeds { identical(result.exhaust.kelvin, kelvin) }
+  claim if succeeds { laws.is_within_rows(kelvin, known, feed.atoms) }
+
+  // As in a flame, just the possible gases are listed, atoms are kept and free energy is lowest.
+  claim if succeeds { laws.is_equilibrium(result.exhaust, known, feed, bar) }
+
+  // The exhaust holds the feed's energy, less the heat.
+  claim if succeeds { laws.gives_heat(result.exhaust, result.heat, known, feed) }
+
+  possible = products.possible(known, feed.atoms)
+  chemistry = Chemistry(known, feed, bar, possible)
+  chemistry.check_room(possible)
+  check_range(possible, kelvin)
+
+  exhaust = chemistry.exhaust_at(kelvin) catch NotConverged(_) { fail NoFlame.not_converged }
+  held = chemistry.enthalpy(exhaust)
+  heat = feed.enthalpy - held
+
+  // This only fails if the enthalpies are too large to subtract.
+  if not (((held + heat - feed.enthalpy) / chemistry.supply.sum()).abs() <= energy_tolerance) {
+    fail NoFlame.not_converged
+  }
+
+  Cooled { exhaust, heat }
+}
+
+// Fails unless the temperature is within the rows of all of these products.
+pub fn check_range(possible: [Species], kelvin: F64) {
+  claim succeeds == every one in possible {
+    one.rows[0].kelvin <= kelvin <= one.rows[one.rows.size - 1].kelvin
+  }
+
+  if possible.is_empty() { return }
+  (start, end) = products.shared_range(possible)
+  if not (start.kelvin <= kelvin) { fail NoFlame.too_cold(start) }
+  if not (kelvin <= end.kelvin) { fail NoFlame.too_hot(end) }
 }
 
 fn Chemistry.check_room(self, possible: [Species]) {
@@ -206,6 +259,12 @@ fn Chemistry.exhaust_at(self, kelvin: F64) -> Flame {
 fn Chemistry.surplus(self, exhaust: Flame) -> F64 {
   claim identical(result, laws.energy_gained(exhaust, @known, @feed))
 
+  (@enthalpy(exhaust) - @feed.enthalpy) / @supply.sum()
+}
+
+fn Chemistry.enthalpy(self, exhaust: Flame) -> F64 {
+  claim identical(result, laws.energy_held(exhaust, @known, @feed))
+
   var enthalpy = 0.0
   for i, gas in @gases {
     invariant identical(
@@ -222,7 +281,7 @@ fn Chemistry.surplus(self, exhaust: Flame) -> F64 {
     enthalpy += exhaust.soot_moles * properties(soot, exhaust.kelvin).enthalpy
   }
 
-  (enthalpy - @feed.enthalpy) / @supply.sum()
+  enthalpy
 }
 
 // Pressure raises a gas's free energy from its value at 1 bar, and hardly affects a solid's.

@@ -150,6 +150,27 @@ test "a flame whose energy is off by more than 0.01 J isn't given" {
   expect solve(known, argon(each(14_500.011, 14_500.5)), 1.0) fails NoFlame.not_converged
 }
 
+test "an exhaust gives up heat below its flame's temperature, and takes it in above" {
+  (known, feed) = (samples.all(), samples.burner_of("CH4").feed(each(0.2, 1.0, 3.0)))
+  kelvin = solve(known, feed, 1.0).kelvin
+  expect solve_at(known, feed, 1.0, kelvin).heat.abs() < 0.1
+  expect solve_at(known, feed, 1.0, kelvin - 1.0).heat > 100.0
+  expect solve_at(known, feed, 1.0, kelvin + 1.0).heat < -100.0
+}
+
+test "an exhaust has to be within every product's rows" {
+  (known, feed) = (with_short_rows(400.0, 2200.0), samples.burner_of("CH4").feed(1.0))
+  expect solve_at(known, feed, 1.0, each(400.0, 2200.0)) succeeds
+  expect solve_at(known, feed, 1.0, 399.999) fails NoFlame.too_cold(Limit { name: "CO", .. })
+  expect solve_at(known, feed, 1.0, 2200.001) fails NoFlame.too_hot(Limit { name: "CO", .. })
+}
+
+test "heat that overflows a float isn't given" {
+  feed = Stream { atoms: Map.of_pairs([("Ar", 1e305)]) }
+  expect solve_at(samples.all(), feed, 1.0, 300.0) succeeds
+  expect solve_at(samples.all(), feed, 1.0, 3000.0) fails NoFlame.not_converged
+}
+
 // ## A model that checks a flame against the laws, with none of the solver's code
 
 fn atoms_out(flame: Flame, symbol: Str) -> F64 {
@@ -206,8 +227,26 @@ test "a flame keeps its atoms and its energy, and no reaction would go further" 
   known = samples.all()
   feed = samples.burner_of(fuel.blend, "O2:21,N2:78,Ar:1").feed(F64(air_percent) / 100.0)
   bar = F64(doublings).exp2()
-  flame = solve(known, feed, bar)
+  expect_lawful(solve(known, feed, bar), known, feed, bar)
+}
 
+type ExitKelvin = Int where 250 <= it <= 3500
+
+test "so does an exhaust at any temperature, but for the heat that it gave up" (
+  fuel: Fuel,
+  air_percent: Percent,
+  doublings: Doublings,
+  kelvin: ExitKelvin,
+) {
+  known = samples.all()
+  feed = samples.burner_of(fuel.blend, "O2:21,N2:78,Ar:1").feed(F64(air_percent) / 100.0)
+  bar = F64(doublings).exp2()
+  Cooled { exhaust, heat } = solve_at(known, feed, bar, F64(kelvin))
+  expect exhaust.kelvin == F64(kelvin)
+  expect_lawful(exhaust, known, Stream { ..feed, enthalpy: feed.enthalpy - heat }, bar)
+}
+
+fn expect_lawful(flame: Flame, known: [Species], feed: Stream, bar: F64) {
   for symbol, moles in feed.atoms { expect (atoms_out(flame, symbol) / moles - 1.0).abs() < 1e-9 }
   enthalpy = flame.soot_moles * tabulated(known, "C(s)", flame.kelvin).enthalpy
     + flame.gases.sum(gas => gas.moles * tabulated(known, gas.name, flame.kelvin).enthalpy)

@@ -44,24 +44,43 @@ pub spec fn keeps_atoms(exhaust: Flame, known: [Species], feed: Stream) -> Bool 
     }
 }
 
-// How far the exhaust's enthalpy is above the feed's, in joules for each mole of atoms.
-pub spec fn energy_gained(exhaust: Flame, known: [Species], feed: Stream) -> F64 {
+// The enthalpy of the exhaust's gases and soot, in joules.
+pub spec fn energy_held(exhaust: Flame, known: [Species], feed: Stream) -> F64 {
   opaque
   gases = gases_for(known, feed)
   in_gas = range_list(0, gases.size)
     .map(i => moles_at(exhaust, i) * tabulated(gases[i], exhaust.kelvin).enthalpy)
     .sum()
-  held = if soot_for(known, feed) is some(soot) {
+  if soot_for(known, feed) is some(soot) {
     in_gas + exhaust.soot_moles * tabulated(soot, exhaust.kelvin).enthalpy
   } else {
     in_gas
   }
+}
 
-  (held - feed.enthalpy) / feed.atoms.values().sum()
+// How far the exhaust's enthalpy is above the feed's, in joules for each mole of atoms.
+pub spec fn energy_gained(exhaust: Flame, known: [Species], feed: Stream) -> F64 {
+  opaque
+  (energy_held(exhaust, known, feed) - feed.enthalpy) / feed.atoms.values().sum()
 }
 
 pub spec fn keeps_energy(exhaust: Flame, known: [Species], feed: Stream) -> Bool {
   energy_gained(exhaust, known, feed).abs() <= 0.01
+}
+
+// The exhaust and the heat together hold the feed's energy, as closely as a flame does alone.
+pub spec fn gives_heat(exhaust: Flame, heat: F64, known: [Species], feed: Stream) -> Bool {
+  gained = energy_held(exhaust, known, feed) + heat - feed.enthalpy
+  (gained / feed.atoms.values().sum()).abs() <= 0.01
+}
+
+// The temperature is within the rows of every product that these elements could form.
+pub spec fn is_within_rows(kelvin: F64, known: [Species], supply: Map<Text, F64>) -> Bool {
+  every one in known {
+    if one.role != :inlet and products.is_made_of(one, supply) {
+      one.rows[0].kelvin <= kelvin <= one.rows[one.rows.size - 1].kelvin
+    }
+  }
 }
 
 pub spec fn moles_at(exhaust: Flame, index: Int) -> F64 {
