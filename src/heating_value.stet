@@ -1,0 +1,112 @@
+// Finds a fuel's lower heating value, and what share of it goes where.
+import ./flame { Cooled, Flame }
+import ./formula
+import ./inlet { Share, Stream }
+import ./products
+import ./species { Species }
+
+pub const reference_kelvin = 298.15
+
+// Heating values that cancel on paper may leave this share of the enthalpies behind them.
+const rounding = 1e-13
+
+table Element | symbol: Str | burns_to: Str {
+  carbon      | "C"         | "CO2"
+  hydrogen    | "H"         | "H2O"
+  sulfur      | "S"         | "SO2"
+  nitrogen    | "N"         | "N2"
+}
+
+// The table doesn't give this species at the reference temperature.
+pub data Lacking { name: Text }
+
+// Enthalpies at the reference temperature, in joules.
+pub type Reference {
+  by_product: Map<Text, F64>,    // for a mole of each possible product
+  by_element: Map<Text, F64>,    // for what a mole of each supplied C, H, S or N burns to
+  pub readonly fuel_value: F64,  // the lower heating value of a mole of fuel
+}
+
+// Each is a percent of the fuel's lower heating value.
+pub data Percents { heat: F64, flue: F64, unburnt: F64 }
+
+// `supply` has the elements of both the fuel and the air.
+pub fn Reference.new(known: [Species], fuel: [Share], supply: Map<Text, F64>) -> Reference {
+  possible = products.possible(known, supply)
+  by_product = Map.of_pairs(possible.map(one => (one.name, reference_enthalpy(one))))
+
+  var by_element = Map<Text, F64>()
+  for element in Element.all {
+    if not supply.has(element.symbol) { continue }
+    burnt = formula.parse(element.burns_to) catch _ { panic("these formulas are well written") }
+    gas = possible.first_where(one => one.role == :gas and one.formula.atoms == burnt.atoms)
+      else fail Lacking { name: element.burns_to }
+    by_element[element.symbol] = reference_enthalpy(gas) / F64(burnt.count(element.symbol))
+  }
+
+  Reference { by_product, by_element, fuel_value: value_of(known, fuel, by_element) }
+}
+
+fn reference_enthalpy(one: Species) -> F64 {
+  one.properties_at(reference_kelvin)?.enthalpy else fail Lacking { name: one.name }
+}
+
+fn value_of(known: [Species], fuel: [Share], by_element: Map<Text, F64>) -> F64 {
+  total = fuel.sum(share => share.parts)
+  var value = 0.0, gross = 0.0
+  for share in fuel {
+    if share.parts == 0.0 { continue }
+    mole = inlet.read_blend(known, share.name, reference_kelvin) catch _ {
+      fail Lacking { name: share.name }
+    }
+
+    value += (mole.enthalpy - burnt_enthalpy(mole, by_element)) * (share.parts / total)
+    gross += mole.enthalpy.abs() * (share.parts / total)
+  }
+
+  if value.abs() <= rounding * gross { 0.0 } else { value }
+}
+
+// The enthalpy of the CO2, steam, SO2 and N2 that the stream would burn to.
+fn burnt_enthalpy(stream: Stream, by_element: Map<Text, F64>) -> F64 {
+  by_element.map((symbol, joules) => joules * (stream.atoms.get(symbol) else 0.0)).sum()
+}
+
+// Returns none if the fuel's heating value isn't above 0, or is so small that a percent overflows.
+pub fn Reference.percents(self, cooled: Cooled, feed: Stream) -> Percents? {
+  claim if result is some(found) { @fuel_value > 0.0 and @is_balanced(found, cooled, feed) }
+
+  if not (@fuel_value > 0.0) { return none }
+
+  // The exhaust has the feed's atoms, so it burns to the same. Counting them in the feed keeps the
+  // solver's own rounding out of the books.
+  (cold, burnt) = (@enthalpy(cooled.exhaust), burnt_enthalpy(feed, @by_element))
+  heat = 100.0 * (cooled.heat / @fuel_value)
+  flue = 100.0 * ((feed.enthalpy - cooled.heat - cold) / @fuel_value)
+  unburnt = 100.0 * ((cold - burnt) / @fuel_value)
+  if not (heat.is_finite() and flue.is_finite() and unburnt.is_finite()) { return none }
+  Percents { heat, flue, unburnt }
+}
+
+// What the exhaust would hold at the reference temperature, with its makeup unchanged.
+fn Reference.enthalpy(self, exhaust: Flame) -> F64 {
+  in_soot = if exhaust.has_soot() { exhaust.soot_moles * @by_product["C(s)"] } else { 0.0 }
+  in_soot + exhaust.gases.sum(gas => gas.moles * @by_product[gas.name])
+}
+
+// ## What the claims mean
+
+// The percents add up to the inlets' heating values and what it took to warm them. That's the
+// feed's enthalpy less that of what it burns to. Rounding grows with the numbers, so they have
+// bounds here, which no furnace comes near.
+pub spec fn Reference.is_balanced(self, found: Percents, cooled: Cooled, feed: Stream) -> Bool {
+  opaque
+  (cold, burnt) = (@enthalpy(cooled.exhaust), burnt_enthalpy(feed, @by_element))
+  is_modest = 1e3 <= @fuel_value <= 1e11
+    and feed.enthalpy.abs() <= 1e11
+    and cooled.heat.abs() <= 1e11
+    and cold.abs() <= 1e11
+    and burnt.abs() <= 1e11
+  brought = 100.0 * ((feed.enthalpy - burnt) / @fuel_value)
+  not is_modest or (found.heat + found.flue + found.unburnt - brought).abs() <= 1e-4
+}
