@@ -27,7 +27,7 @@ pub fn text(results: Results) -> Text {
 
 // Has every possible gas, as a mole fraction. A number that isn't known is left blank.
 pub fn csv_text(results: Results) -> Text {
-  gases = first_flame(results.runs)?.gases.map(gas => gas.name) else List<Text>()
+  gases = first_exhaust(results.runs)?.gases.map(gas => gas.name) else List<Text>()
   header: List<Text> = ["air_ratio", "air_mol", "status", "T_K", "soot_mol", "gas_mol"] + gases
   var out = csv.Writer.for_programs(',', line_ending: :lf)
   out.write_row(header)
@@ -51,8 +51,8 @@ pub fn csv_text(results: Results) -> Text {
 
 fn scientific(value: F64) -> Text { printf.format_double(value, 'e', 6) }
 
-fn first_flame(runs: [Run]) -> read Flame? {
-  runs.first_where(run => run.flame() is not none)?.flame()
+fn first_exhaust(runs: [Run]) -> read Flame? {
+  runs.first_where(run => run.exhaust() is not none)?.exhaust()
 }
 
 fn grid(results: Results, shown: [Text]) -> Text {
@@ -63,7 +63,7 @@ fn grid(results: Results, shown: [Text]) -> Text {
   ]
   for run in results.runs {
     var row: List<Text> = [ratio_text(run.ratio, max(places, 1)), run.air_moles.to_fixed(3)]
-    if run.flame() is some(found) {
+    if run.exhaust() is some(found) {
       row.push(found.kelvin.to_fixed(1))
       row.push(if results.is_soot_unknown { "?" } else { soot_cell(found) })
       for name in shown { row.push(percent(found, name).to_fixed(3)) }
@@ -91,7 +91,7 @@ pub fn soot_notes(results: Results) -> List<Text> {
   }
 
   // With no limit, every flame is like the first.
-  first = first_flame(results.runs) else return []
+  first = first_exhaust(results.runs) else return []
   if first.has_soot() {
     ["Soot is stable in all of these flames."]
   } else {
@@ -115,7 +115,7 @@ fn limit_note(limit: SootLimit) -> Text {
 fn split_gases(runs: [Run]) -> (List<Text>, List<Text>) {
   var is_shown = Map<Text, Bool>()
   for run in runs {
-    found = run.flame() else continue
+    found = run.exhaust() else continue
     for gas in found.gases {
       edit shown = is_shown.get_or_insert(gas.name, false)
       shown = shown or percent(found, gas.name) >= least_percent

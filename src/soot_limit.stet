@@ -61,7 +61,7 @@ fn Walk.cross(edit self, known: [Species], setup: Burner, less: Run, more: Run) 
 
 fn are_alike(one: Run, other: Run) -> Bool {
   match one.outcome {
-    :burns(found) => other.flame()?.has_soot() == found.has_soot()
+    :burns(found) => other.exhaust()?.has_soot() == found.has_soot()
     :unsolved(why) => other.outcome is :unsolved(other_why) and other_why == why
   }
 }
@@ -75,7 +75,7 @@ fn side_of(run: Run) -> Side? {
       and side.has_soot == (found.soot_moles > 0.0)
   }
 
-  found = try run.flame()
+  found = try run.exhaust()
   Side { ratio: run.ratio, kelvin: found.kelvin, has_soot: found.has_soot() }
 }
 

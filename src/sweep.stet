@@ -49,7 +49,7 @@ fn burn(known: [Species], setup: Burner, air_ratio: F64) -> Outcome {
   :burns(found)
 }
 
-pub fn Run.flame(self) -> read Flame? {
+pub fn Run.exhaust(self) -> read Flame? {
   if @outcome is :burns(found) { found } else { none }
 }
 
