@@ -1,13 +1,20 @@
 // A burner's two inlets, and what they feed it at each air ratio.
-import ./inlet { Stream }
+import ./furnace { Furnace }
+import ./inlet { Share, Stream }
+import ./species { Species }
 
 pub table BadBurner | message: Str {
   nothing_to_burn   | "the fuel needs no oxygen, so there's no air ratio"
   no_oxygen         | "the air has no oxygen to spare"
 }
 
-// Each stream is one mole.
-pub type Burner { pub readonly fuel: Stream, pub readonly air: Stream, pub readonly bar: F64 }
+// Each stream is one mole. With no furnace, no heat leaves the flame.
+pub type Burner {
+  pub readonly fuel: Stream,
+  pub readonly air: Stream,
+  pub readonly bar: F64,
+  pub readonly furnace: Furnace? = none,
+}
 
 pub fn Burner.new(fuel: Stream, air: Stream, bar: F64) -> Burner {
   claim succeeds == (air.oxygen_demand < 0.0 < fuel.oxygen_demand)
@@ -18,6 +25,12 @@ pub fn Burner.new(fuel: Stream, air: Stream, bar: F64) -> Burner {
   if not (fuel.oxygen_demand > 0.0) { fail BadBurner.nothing_to_burn }
   if not (air.oxygen_demand < 0.0) { fail BadBurner.no_oxygen }
   Burner { fuel, air, bar }
+}
+
+// `fuel` is the blend that the fuel's stream was made from.
+pub fn Burner.add_furnace(edit self, known: [Species], fuel: [Share], exit_kelvin: F64) {
+  // The feed has the same elements at every air ratio.
+  @furnace = Furnace(known, fuel, @feed(1.0).atoms, exit_kelvin)
 }
 
 // Moles of air for each mole of fuel. At a ratio of 1, there's just enough to burn it completely.

@@ -33,13 +33,12 @@ pub fn csv_text(results: Results) -> Text {
   out.write_row(header)
   for run in results.runs {
     var row: List<Text> = [run.ratio.text().without_trailing_zeros(), scientific(run.air_moles)]
-    match run.outcome {
-      :unsolved(why) => row.push("{why}")
-      :burns(found) => {
-        soot = if results.is_soot_unknown { "" } else { scientific(found.soot_moles) }
-        row.append(["ok", found.kelvin.to_fixed(3), soot, scientific(found.gas_moles())])
-        for name in gases { row.push(scientific(found.fraction(name))) }
-      }
+    row.push(if run.reason() is some(why) { "{why}" } else { "ok" })
+    if run.exhaust() is some(found) {
+      row.push(run.flame_kelvin()?.to_fixed(3) else "")
+      soot = if results.is_soot_unknown { "" } else { scientific(found.soot_moles) }
+      row.append([soot, scientific(found.gas_moles())])
+      for name in gases { row.push(scientific(found.fraction(name))) }
     }
 
     row.grow_to(header.size, "")
@@ -64,7 +63,7 @@ fn grid(results: Results, shown: [Text]) -> Text {
   for run in results.runs {
     var row: List<Text> = [ratio_text(run.ratio, max(places, 1)), run.air_moles.to_fixed(3)]
     if run.exhaust() is some(found) {
-      row.push(found.kelvin.to_fixed(1))
+      row.push(run.flame_kelvin()?.to_fixed(1) else "?")
       row.push(if results.is_soot_unknown { "?" } else { soot_cell(found) })
       for name in shown { row.push(percent(found, name).to_fixed(3)) }
     }
@@ -77,7 +76,7 @@ fn grid(results: Results, shown: [Text]) -> Text {
   var lines = ""
   for index, line in layout.lines() {
     lines.add(line)
-    if results.runs.get(index - 2)?.outcome is some(:unsolved(why)) { lines.add("  {why}") }
+    if results.runs.get(index - 2)?.reason() is some(why) { lines.add("  {why}") }
     lines.add("\n")
   }
 

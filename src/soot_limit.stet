@@ -1,5 +1,8 @@
 // Finds the air ratios at which soot becomes stable, between the rows of a sweep.
+//
+// In a furnace, each "flame" here is the exhaust as it leaves.
 import ./burner { Burner }
+import ./furnace { Balance }
 import ./species { Species }
 import ./sweep { Ratio, Run }
 
@@ -62,6 +65,7 @@ fn Walk.cross(edit self, known: [Species], setup: Burner, less: Run, more: Run) 
 fn are_alike(one: Run, other: Run) -> Bool {
   match one.outcome {
     :burns(found) => other.exhaust()?.has_soot() == found.has_soot()
+    :heats(balance) => other.exhaust()?.has_soot() == balance.exhaust.has_soot()
     :unsolved(why) => other.outcome is :unsolved(other_why) and other_why == why
   }
 }
@@ -69,7 +73,7 @@ fn are_alike(one: Run, other: Run) -> Bool {
 fn side_of(run: Run) -> Side? {
   claim match run.outcome {
     :unsolved(_) => result is none
-    :burns(found) => result is some(side)
+    :burns(found) | :heats(Balance { exhaust: found, .. }) => result is some(side)
       and side.ratio == run.ratio
       and identical(side.kelvin, found.kelvin)
       and side.has_soot == (found.soot_moles > 0.0)

@@ -1,3 +1,4 @@
+import ./inlet
 import ./samples
 
 fn limits(
@@ -84,4 +85,18 @@ test "a limit that's within the table is found, whichever flames around it aren'
   found = limits(known, "CH4", [rich] + leaner)
   expect found.size == 1
   expect found[0].is_exact() and 0.3042 < found[0].less_air.ratio < 0.3043
+}
+
+// At 1400 K, each oxygen atom keeps one carbon atom as CO. For methane, that's a ratio of 0.25.
+test "a furnace's limit is its exhaust's, whether or not the flames are in range" {
+  coldest = each(250.0, 1400.0)
+  var known = samples.all(), setup = samples.burner_of("CH4")
+  known[0].rows = known[0].rows.filter(row => coldest <= row.kelvin)
+  setup.add_furnace(known, inlet.read_shares("CH4"), 1400.0)
+  ratios: List<Ratio> = each([0.2, 0.3], [0.1, 1])
+
+  [limit] = find_all(known, setup, ratios.map(ratio => sweep.run(known, setup, ratio)))
+    else panic("there's one limit")
+  expect limit.is_exact() and limit.less_air.has_soot and limit.less_air.kelvin == 1400.0
+  expect 0.249 < limit.less_air.ratio < 0.251
 }

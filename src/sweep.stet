@@ -1,6 +1,7 @@
 // Runs a burner at each air ratio in a range.
 import ./burner { Burner }
 import ./flame { Flame, NoFlame }
+import ./furnace { Balance }
 import ./laws
 import ./species { Species }
 
@@ -9,7 +10,8 @@ pub type Ratio = Decimal(6)
 
 fn to_float(ratio: Ratio) -> F64 { F64(ratio.units) / 1e6 }
 
-pub type Outcome = burns(Flame) | unsolved(NoFlame)
+// A burner `heats` if it has a furnace, and otherwise `burns`.
+pub type Outcome = burns(Flame) | heats(Balance) | unsolved(NoFlame)
 pub data Run { ratio: Ratio, air_moles: F64, outcome: Outcome }
 
 // Every row is held in memory, at about 2 KB each.
@@ -36,8 +38,19 @@ pub fn run(known: [Species], setup: Burner, ratio: Ratio) -> Run {
     laws.is_equilibrium(found, known, feed, setup.bar) and laws.keeps_energy(found, known, feed)
   }
 
+  // So does a furnace's exhaust, and a flame is never given in its place.
+  claim if result.outcome is :burns(_) { setup.furnace is none }
+  claim if result.outcome is :heats(found) {
+    setup.furnace is some(fired) and fired.is_lawful(found, known, feed, setup.bar)
+  }
+
   claim if result.outcome is :unsolved(why) {
-    flame.solve(known, feed, setup.bar) fails reason and identical(reason, why)
+    if setup.furnace is some(fired) {
+      flame.solve_at(known, feed, setup.bar, fired.exit_kelvin) fails reason
+        and identical(reason, why)
+    } else {
+      flame.solve(known, feed, setup.bar) fails reason and identical(reason, why)
+    }
   }
 
   air_ratio = to_float(ratio)
@@ -45,12 +58,41 @@ pub fn run(known: [Species], setup: Burner, ratio: Ratio) -> Run {
 }
 
 fn burn(known: [Species], setup: Burner, air_ratio: F64) -> Outcome {
-  found = flame.solve(known, setup.feed(air_ratio), setup.bar) catch why { return :unsolved(why) }
+  feed = setup.feed(air_ratio)
+  if setup.furnace is some(fired) {
+    balance = fired.balance(known, feed, setup.bar) catch why { return :unsolved(why) }
+    return :heats(balance)
+  }
+
+  found = flame.solve(known, feed, setup.bar) catch why { return :unsolved(why) }
   :burns(found)
 }
 
+// The mixture that leaves, whose soot and gases are the row's.
 pub fn Run.exhaust(self) -> read Flame? {
-  if @outcome is :burns(found) { found } else { none }
+  match @outcome {
+    :burns(found) => found
+    :heats(balance) => balance.exhaust
+    :unsolved(_) => none
+  }
+}
+
+// The temperature with no heat lost.
+pub fn Run.flame_kelvin(self) -> F64? {
+  match @outcome {
+    :burns(found) => found.kelvin
+    :heats(balance) => if balance.flame is :known(kelvin) { kelvin } else { none }
+    :unsolved(_) => none
+  }
+}
+
+// Why the exhaust or the flame is unknown, if either is.
+pub fn Run.reason(self) -> read NoFlame? {
+  match @outcome {
+    :burns(_) => none
+    :heats(balance) => if balance.flame is :unknown(why) { why } else { none }
+    :unsolved(why) => why
+  }
 }
 
 expect ratios(0.1, 0.3, 0.1) == [0.1, 0.2, 0.3]
