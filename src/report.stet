@@ -3,6 +3,8 @@ import csv
 import printf
 import unicode
 import ./flame { Flame }
+import ./furnace { Balance, Furnace }
+import ./heating_value
 import ./soot_limit { SootLimit }
 import ./sweep { Ratio, Run }
 
@@ -12,11 +14,13 @@ pub data Results {
   runs: List<Run>,
   soot_limits: List<SootLimit>,
   is_soot_unknown: Bool,  // Carbon is supplied, but the table has no soot.
+  furnace: Furnace? = none,
 }
 
 pub fn text(results: Results) -> Text {
   (shown, traces) = split_gases(results.runs)
   var notes = soot_notes(results)
+  if results.furnace is some(fired) { notes.push(furnace_note(fired)) }
   notes.push("Air and soot are per mole of fuel. Gases are percent of the wet gas, by mole.")
   if not traces.is_empty() {
     notes.push("Under {least_percent}% in every row: {traces.join(", ")}.")
@@ -28,7 +32,12 @@ pub fn text(results: Results) -> Text {
 // Has every possible gas, as a mole fraction. A number that isn't known is left blank.
 pub fn csv_text(results: Results) -> Text {
   gases = first_exhaust(results.runs)?.gases.map(gas => gas.name) else List<Text>()
-  header: List<Text> = ["air_ratio", "air_mol", "status", "T_K", "soot_mol", "gas_mol"] + gases
+  var header: List<Text> = ["air_ratio", "air_mol", "status", "T_K"]
+  if results.furnace is not none {
+    header.append(["exit_K", "heat_kJ", "heat_pct", "flue_pct", "unburnt_pct"])
+  }
+
+  header.append(["soot_mol", "gas_mol"] + gases)
   var out = csv.Writer.for_programs(',', line_ending: :lf)
   out.write_row(header)
   for run in results.runs {
@@ -36,6 +45,11 @@ pub fn csv_text(results: Results) -> Text {
     row.push(if run.reason() is some(why) { "{why}" } else { "ok" })
     if run.exhaust() is some(found) {
       row.push(run.flame_kelvin()?.to_fixed(3) else "")
+      if run.outcome is :heats(balance) {
+        row.append([found.kelvin.to_fixed(3), kilojoules(balance.heat, 3)])
+        row.append(percent_cells(balance, 3, unknown: ""))
+      }
+
       soot = if results.is_soot_unknown { "" } else { scientific(found.soot_moles) }
       row.append([soot, scientific(found.gas_moles())])
       for name in gases { row.push(scientific(found.fraction(name))) }
@@ -50,20 +64,41 @@ pub fn csv_text(results: Results) -> Text {
 
 fn scientific(value: F64) -> Text { printf.format_double(value, 'e', 6) }
 
+fn kilojoules(joules: F64, places: Int) -> Text { fixed(joules / 1000.0, places) }
+
+// A number that rounds to zero has no minus sign.
+fn fixed(value: F64, places: Int) -> Text {
+  digits = value.to_fixed(places)
+  if digits.to_float() == 0.0 { digits.trim_prefix("-") } else { digits }
+}
+
+fn percent_cells(balance: Balance, places: Int, unknown: Str) -> List<Text> {
+  percents = balance.percents else return [unknown, unknown, unknown]
+  [percents.heat, percents.flue, percents.unburnt].map(value => fixed(value, places))
+}
+
 fn first_exhaust(runs: [Run]) -> read Flame? {
   runs.first_where(run => run.exhaust() is not none)?.exhaust()
 }
 
 fn grid(results: Results, shown: [Text]) -> Text {
   places = results.runs.map(run => places_needed(run.ratio)).max() else 0
-  var rows: List<List<Text>> = [
-    ["Air", "Air", "Flame", "Soot"] + shown,
-    ["ratio", "mol", "K", "mol"] + shown.map(_ => "%"),
-  ]
+  var titles: List<Text> = ["Air", "Air", "Flame"], units: List<Text> = ["ratio", "mol", "K"]
+  if results.furnace is not none {
+    titles.append(["Heat", "Heat", "Flue", "Unburnt"])
+    units.append(["kJ/mol", "%LHV", "%LHV", "%LHV"])
+  }
+
+  var rows: List<List<Text>> = [titles + ["Soot"] + shown, units + ["mol"] + shown.map(_ => "%")]
   for run in results.runs {
     var row: List<Text> = [ratio_text(run.ratio, max(places, 1)), run.air_moles.to_fixed(3)]
     if run.exhaust() is some(found) {
       row.push(run.flame_kelvin()?.to_fixed(1) else "?")
+      if run.outcome is :heats(balance) {
+        row.push(kilojoules(balance.heat, 1))
+        row.append(percent_cells(balance, 2, unknown: "?"))
+      }
+
       row.push(if results.is_soot_unknown { "?" } else { soot_cell(found) })
       for name in shown { row.push(percent(found, name).to_fixed(3)) }
     }
@@ -85,20 +120,21 @@ fn grid(results: Results, shown: [Text]) -> Text {
 
 pub fn soot_notes(results: Results) -> List<Text> {
   if results.is_soot_unknown { return ["Soot wasn't considered, since the table has none."] }
+  mixtures = if results.furnace is none { "flames" } else { "exhausts" }
   if not results.soot_limits.is_empty() {
-    return results.soot_limits.map(limit => limit_note(limit))
+    return results.soot_limits.map(limit => limit_note(limit, mixtures))
   }
 
-  // With no limit, every flame is like the first.
+  // With no limit, every exhaust is like the first.
   first = first_exhaust(results.runs) else return []
   if first.has_soot() {
-    ["Soot is stable in all of these flames."]
+    ["Soot is stable in all of these {mixtures}."]
   } else {
-    ["Soot isn't stable in any of these flames."]
+    ["Soot isn't stable in any of these {mixtures}."]
   }
 }
 
-fn limit_note(limit: SootLimit) -> Text {
+fn limit_note(limit: SootLimit, mixtures: Str) -> Text {
   (less, more) = (limit.less_air, limit.more_air)
   opening = "As the air is {if less.has_soot { "cut" } else { "raised" }}, soot becomes stable"
   if limit.is_exact() {
@@ -106,8 +142,18 @@ fn limit_note(limit: SootLimit) -> Text {
   } else {
     (low, high) =
       (less.ratio.text().without_trailing_zeros(), more.ratio.text().without_trailing_zeros())
-    "{opening} somewhere between air ratios of {low} and {high}, where some flames are unknown."
+    "{opening} somewhere between air ratios of {low} and {high}, where some {mixtures} are unknown."
   }
+}
+
+pub fn furnace_note(fired: Furnace) -> Text {
+  basis = match fired.basis {
+    :known(reference) =>
+      "The fuel's lower heating value (LHV) is {kilojoules(reference.fuel_value, 1)} kJ/mol."
+    :lacks(name) => "The table lacks {name} at {heating_value.reference_kelvin} K."
+  }
+
+  "The exhaust leaves at {fired.exit_kelvin.to_fixed(1)} K. {basis}"
 }
 
 // Returns the names of the gases that are worth a column, and of the rest.

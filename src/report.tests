@@ -1,4 +1,5 @@
 import ./flame { Amount }
+import ./heating_value { Percents }
 import ./soot_limit { Side }
 import ./sweep { Outcome }
 
@@ -19,7 +20,7 @@ test "soot that comes with more air is reported that way round" {
     more_air: Side { ratio: 0.050001, kelvin: 700.0, has_soot: true },
   }
 
-  expect limit_note(limit)
+  expect limit_note(limit, "flames")
     == "As the air is raised, soot becomes stable at an air ratio of 0.0500 and 700.0 K."
 }
 
@@ -29,7 +30,7 @@ test "a limit that couldn't be narrowed is given with both of its ratios" {
     more_air: Side { ratio: 2.25, kelvin: 3400.0, has_soot: false },
   }
 
-  expect limit_note(limit).contains(" somewhere between air ratios of 0.1 and 2.25, ")
+  expect limit_note(limit, "flames").contains(" somewhere between air ratios of 0.1 and 2.25, ")
 }
 
 fn results_of(outcomes: [Outcome]) -> Results {
@@ -88,4 +89,53 @@ test "a row's ratio reads back as itself" (ratio: Ratio) {
   run = Run { ratio, air_moles: 2.0, outcome: :unsolved(:not_converged) }
   row = grid(Results { runs: [run], soot_limits: [], is_soot_unknown: false }, []).lines()[2]
   expect Ratio.read(row.trim().cut(' ').0) == ratio
+}
+
+test "only a number that rounds to zero loses its minus sign" {
+  expect fixed(each(-0.0, -1e-300, -0.00499, 0.00499), 2) == "0.00"
+  expect (fixed(-0.005, 2), kilojoules(-49.0, 1), kilojoules(-51.0, 1)) == ("-0.01", "0.0", "-0.1")
+}
+
+// The first row has everything, the second only its exhaust and heat, and the third nothing.
+fn furnace_results() -> Results {
+  exhaust = Flame { kelvin: 450.0, gases: [Amount { name: "N2", moles: 1.0 }], soot_moles: 0.0 }
+  percents = Percents { heat: 101.5, flue: -1.5, unburnt: -1e-9 }
+  whole = Balance { flame: :known(2000.0), exhaust, heat: -0.1, percents }
+  partial = Balance { ..whole, flame: :unknown(:not_converged), percents: none }
+  Results {
+    ..results_of([:heats(whole), :heats(partial), :unsolved(:too_little("N"))]),
+    furnace: Furnace([], [], Map.of_pairs([("S", 1.0)]), 450.0),
+  }
+}
+
+test "a furnace's rows have as much as is known" {
+  expect text(furnace_results()) == """
+         Air    Air   Flame    Heat    Heat   Flue  Unburnt  Soot       N2
+       ratio    mol       K  kJ/mol    %LHV   %LHV     %LHV   mol        %
+    1.000000  2.000  2000.0     0.0  101.50  -1.50     0.00     -  100.000
+    1.000001  2.000       ?     0.0       ?      ?        ?     -  100.000  the search found no mixture that passes the checks
+    1.000002  2.000  the amount of N is too small to compute with
+
+    Soot isn't stable in any of these exhausts.
+    The exhaust leaves at 450.0 K. The table lacks SO2 at 298.15 K.
+    Air and soot are per mole of fuel. Gases are percent of the wet gas, by mole.
+
+    """
+  expect csv_text(furnace_results()) == """
+    air_ratio,air_mol,status,T_K,exit_K,heat_kJ,heat_pct,flue_pct,unburnt_pct,soot_mol,gas_mol,N2
+    1,2.000000e+00,ok,2000.000,450.000,0.000,101.500,-1.500,0.000,0.000000e+00,1.000000e+00,1.000000e+00
+    1.000001,2.000000e+00,the search found no mixture that passes the checks,,450.000,0.000,,,,0.000000e+00,1.000000e+00,1.000000e+00
+    1.000002,2.000000e+00,the amount of N is too small to compute with,,,,,,,,,
+
+    """
+}
+
+test "a furnace's limit that couldn't be narrowed speaks of exhausts" {
+  limit = SootLimit {
+    less_air: Side { ratio: 0.1, kelvin: 450.0, has_soot: true },
+    more_air: Side { ratio: 2, kelvin: 450.0, has_soot: false },
+  }
+
+  expect soot_notes(Results { ..furnace_results(), soot_limits: [limit] })[0]
+    .ends_with(" 0.1 and 2, where some exhausts are unknown.")
 }
