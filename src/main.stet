@@ -21,6 +21,7 @@ data Options {
   air: Text = "O2:21,N2:79",  // what the air is made of, written like the fuel
   air_temp: Positive = 298.15,  // the air's inlet temperature
   pressure: Positive = 1.01325,  // the absolute pressure in the burner
+  exit_temp: Positive?,  // the temperature at which the exhaust leaves, for a heat balance
   first: AirRatio = 0.2,  // the first air ratio, where 1 is just enough air to burn the fuel
   last: AirRatio = 2,  // the last air ratio
   step: AirRatio = 0.1,  // the step between air ratios
@@ -37,6 +38,7 @@ Options is cli.Cli {
   air as "--air BLEND",
   air_temp as "--air-temp KELVIN",
   pressure as "--pressure BAR",
+  exit_temp as "--exit-temp KELVIN",
   first as "--from RATIO",
   last as "--to RATIO",
   step as "--step RATIO"
@@ -59,10 +61,18 @@ fn set_up(known: [Species], options: Options) -> Burner {
     fail Failure.bad_input("air: {e.message}")
   }
 
-  Burner(fuel, air, options.pressure) catch e { fail Failure.bad_input(e.message) }
+  var setup = Burner(fuel, air, options.pressure) catch e { fail Failure.bad_input(e.message) }
+  if options.exit_temp is some(kelvin) {
+    shares = inlet.read_shares(options.fuel) catch _ { panic("the fuel has been read already") }
+    setup.add_furnace(known, shares, kelvin) catch why {
+      fail Failure.bad_input("the exit temperature is {why}")
+    }
+  }
+
+  setup
 }
 
-// Returns whether every air ratio had a flame.
+// Returns whether every air ratio had a flame and an exhaust.
 fn run(options: Options) -> Bool {
   known = read_table(options.properties)
   setup = set_up(known, options)
@@ -72,6 +82,7 @@ fn run(options: Options) -> Bool {
     runs,
     soot_limits: soot_limit.find_all(known, setup, runs),
     is_soot_unknown: setup.supplies("C") and not known.any(one => one.role == :soot),
+    furnace: setup.furnace,
   }
 
   output = if options.csv { report.csv_text(results) } else { report.text(results) }
@@ -80,14 +91,17 @@ fn run(options: Options) -> Bool {
   }
 
   if options.csv {
-    for note in report.soot_notes(results) {
-      if Stderr.write("{note}\n") is :failed(_) {
-        fail Failure.write_failed("the note on soot couldn't be written")
-      }
-    }
+    for note in report.soot_notes(results) { write_note("soot", note) }
+    if results.furnace is some(fired) { write_note("the furnace", report.furnace_note(fired)) }
   }
 
-  results.runs.all(one => one.outcome is :burns(_))
+  results.runs.all(one => one.reason() is none)
+}
+
+fn write_note(topic: Str, note: Str) {
+  if Stderr.write("{note}\n") is :failed(_) {
+    fail Failure.write_failed("the note on {topic} couldn't be written")
+  }
 }
 
 // Prints the message on standard error, with any control characters escaped, and returns the code.

@@ -26,6 +26,12 @@ expect_text out '1.0   9.524  2223.4'
 expect_exit 1 "$PROGRAM" table.csv --fuel H2 --air O2 --pressure 50
 expect_text out 'out of range: above 3500 K'
 
+# With no CO, H2 or soot, there's no exhaust, and so no note on soot.
+grep -E '^(species|N2,|O2,|CO2,|H2O,|C3H8,)' table.csv > burnt.csv
+expect_exit 1 "$PROGRAM" burnt.csv --fuel C3H8 --to 0.2 --exit-temp 450
+expect_text out '0.2  4.762  no mixture'
+expect_text out 'The exhaust leaves at 450.0 K.'
+
 expect_exit 2 "$PROGRAM" missing --fuel CH4
 expect_text err 'no such file or folder'
 
@@ -35,6 +41,7 @@ if [ -w /dev/full ]; then
 
   # With --csv, standard error is the only place that has soot's limit.
   expect_exit 3 sh -c '"$PROGRAM" table.csv --fuel CH4 --csv 2> /dev/full'
+  expect_exit 3 sh -c '"$PROGRAM" burnt.csv --fuel C3H8 --to 0.2 --exit-temp 450 --csv 2> /dev/full'
 fi
 
 expect_exit 0 "$PROGRAM" --help
