@@ -61,16 +61,19 @@ fn enthalpy(mixture: [Portion]) -> F64 { mixture.sum(part => part.moles * look_u
 // A row of CSV, by column.
 pub type Printed = Map<Text, Text>
 
+fn exhaust_kelvin(row: Printed) -> F64 { number(row.get("exit_K") else row["T_K"]) }
+
 // The chemical potential over RT.
 fn potential(row: Printed, molecule: Molecule, bar: F64) -> F64 {
-  kelvin = number(row["T_K"])
+  kelvin = exhaust_kelvin(row)
   (heat, entropy) = look_up(Portion { molecule, moles: 1.0, kelvin })
   activity = if molecule == :soot { 1.0 } else { bar * number(row[molecule.formula]) }
   (heat / kelvin - entropy) / 8.314462618 + activity.ln()
 }
 
 // The tolerances allow for seven digits in an amount, and three places in the temperature.
-pub fn expect_lawful(row: Printed, feed: [Portion], bar: F64) {
+pub fn expect_lawful(row: Printed, fuel: [Portion], air: [Portion], bar: F64) {
+  feed = fuel + air
   var exhaust = List<Portion>()
   for molecule in Molecule.all {
     is_possible = molecule != :propane
@@ -83,14 +86,20 @@ pub fn expect_lawful(row: Printed, feed: [Portion], bar: F64) {
       number(row["gas_mol"]) * number(row[molecule.formula])
     }
 
-    exhaust.push(Portion { molecule, moles, kelvin: number(row["T_K"]) })
+    exhaust.push(Portion { molecule, moles, kelvin: exhaust_kelvin(row) })
   }
 
   for element in 0..4 {
     expect atoms(exhaust, element).is_near(atoms(feed, element), 2e-6 * atoms(feed, element))
   }
 
-  expect enthalpy(exhaust).is_near(enthalpy(feed), 0.5 * exhaust.sum(part => part.moles))
+  slack = 0.5 * exhaust.sum(part => part.moles)
+  if row.get("heat_kJ") is some(heat) {
+    expect (enthalpy(exhaust) + 1000.0 * number(heat)).is_near(enthalpy(feed), slack + 0.5)
+    expect_books_balance(row, fuel, air, exhaust, slack)
+  } else {
+    expect enthalpy(exhaust).is_near(enthalpy(feed), slack)
+  }
 
   // Each element's potential follows from one gas, and then every other gas has to agree.
   of = List.filled_by(4, element => if atoms(feed, element) > 0.0 {
@@ -104,6 +113,39 @@ pub fn expect_lawful(row: Printed, feed: [Portion], bar: F64) {
       - List.filled_by(4, i => part.molecule.atoms[i] * of[i]).sum()
     expect excess > -1e-3 and (part.moles == 0.0 or excess < 1e-3)
   }
+}
+
+fn cold_enthalpy(mixture: [Portion]) -> F64 {
+  enthalpy(mixture.map(part => Portion { ..part, kelvin: 298.15 }))
+}
+
+fn warmth(mixture: [Portion]) -> F64 { enthalpy(mixture) - cold_enthalpy(mixture) }
+
+fn heating_value(mixture: [Portion]) -> F64 {
+  cold_enthalpy(mixture) - enthalpy([
+    Portion { molecule: :dioxide, moles: atoms(mixture, 0), kelvin: 298.15 },
+    Portion { molecule: :steam, moles: atoms(mixture, 1) / 2.0, kelvin: 298.15 },
+    Portion { molecule: :nitrogen, moles: atoms(mixture, 3) / 2.0, kelvin: 298.15 },
+  ])
+}
+
+// The printed exhaust's enthalpy is good to `slack` joules, and each percent to three places.
+fn expect_books_balance(
+  row: Printed,
+  fuel: [Portion],
+  air: [Portion],
+  exhaust: [Portion],
+  slack: F64,
+) {
+  percent = heating_value(fuel) / 100.0
+  (heat, flue, unburnt) =
+    (number(row["heat_pct"]), number(row["flue_pct"]), number(row["unburnt_pct"]))
+  expect heat.is_near(1000.0 * number(row["heat_kJ"]) / percent, 0.00051 + 0.5 / percent)
+  expect flue.is_near(warmth(exhaust) / percent, 0.00051 + slack / percent)
+  expect unburnt.is_near(heating_value(exhaust) / percent, 0.00051 + slack / percent)
+
+  brought = heating_value(fuel) + heating_value(air) + warmth(fuel) + warmth(air)
+  expect (heat + flue + unburnt).is_near(brought / percent, 0.00151)
 }
 
 fn element_potential(row: Printed, element: Size, bar: F64) -> F64 {

@@ -235,13 +235,24 @@ fn expect_same_numbers(printed: Str, rows: [Printed]) {
     expect number(cells[0]) == number(row["air_ratio"])
     expect number(cells[1]).is_near(number(row["air_mol"]), 0.0006)
     expect number(cells[2]).is_near(number(row["T_K"]), 0.051)
-    match cells[3] {
-      "-" => expect number(row["soot_mol"]) == 0.0
-      "<0.0001" => expect 0.0 < number(row["soot_mol"]) <= 0.0001
-      else => expect number(cells[3]).is_near(number(row["soot_mol"]), 0.000051)
+    var soot = 3
+    if row.has("exit_K") {
+      expect number(cells[3]).is_near(number(row["heat_kJ"]), 0.051)
+      for at, column in ["heat_pct", "flue_pct", "unburnt_pct"] {
+        expect number(cells[4 + at]).is_near(number(row[column]), 0.0056)
+      }
+
+      soot = 7
     }
 
-    for gas in row.keys()[6..] {
+    match cells[soot] {
+      "-" => expect number(row["soot_mol"]) == 0.0
+      "<0.0001" => expect 0.0 < number(row["soot_mol"]) <= 0.0001
+      else => expect number(cells[soot]).is_near(number(row["soot_mol"]), 0.000051)
+    }
+
+    first_gas = if row.has("exit_K") { 11 } else { 6 }
+    for gas in row.keys()[first_gas..] {
       column = lines[0].find(gas)
       expect (column is not none) == rows.any(other => number(other[gas]) >= 1e-5)
       if column is some(at) {
@@ -258,6 +269,30 @@ test "what's printed obeys the laws for the inlets on the command line" (
   percent: Percent,
   bar: Bar,
 ) with scenarios {
+  expect_lawful_rows(fuel_parts, air_parts, kelvins, percent, bar, none)
+}
+
+type ExitKelvin = Int where 298 <= it <= 3499
+
+test "so does a furnace's exhaust, and its books balance" (
+  fuel_parts: [Few; 5],
+  air_parts: [Few; 3],
+  kelvins: (Kelvin, Kelvin),
+  percent: Percent,
+  bar: Bar,
+  exit: ExitKelvin,
+) with scenarios {
+  expect_lawful_rows(fuel_parts, air_parts, kelvins, percent, bar, exit)
+}
+
+fn expect_lawful_rows(
+  fuel_parts: [Few; 5],
+  air_parts: [Few; 3],
+  kelvins: (Kelvin, Kelvin),
+  percent: Percent,
+  bar: Bar,
+  exit: ExitKelvin?,
+) {
   fuel: List<(Molecule, Int)> = [
     (:hydrogen, fuel_parts[0] + 1),
     (:methane, fuel_parts[1]),
@@ -273,8 +308,9 @@ test "what's printed obeys the laws for the inlets on the command line" (
   ]
   (fuel_kelvin, air_kelvin) = (F64(kelvins.0), F64(kelvins.1))
   ratios = [percent, percent + 40, percent + 80].map(hundredths => F64(hundredths) / 100.0)
-  command = "table --fuel {blend_text(fuel)} --fuel-temp {fuel_kelvin} --air {blend_text(air)} "
+  burner_only = "table --fuel {blend_text(fuel)} --fuel-temp {fuel_kelvin} --air {blend_text(air)} "
     + "--air-temp {air_kelvin} --pressure {bar} --from {ratios[0]} --to {ratios[2]} --step 0.4"
+  command = if exit is some(kelvin) { "{burner_only} --exit-temp {kelvin}" } else { burner_only }
 
   with_tool(() => {
     result = run_command("{command} --csv")
@@ -287,10 +323,15 @@ test "what's printed obeys the laws for the inlets on the command line" (
     for index, row in rows {
       air_moles = ratios[index] * enough_air
       expect number(row["air_mol"]).is_near(air_moles, 1e-6 * air_moles)
-      audit.expect_lawful(row, one_mole + audit.portions(air, air_moles, air_kelvin), F64(bar))
+      audit.expect_lawful(row, one_mole, audit.portions(air, air_moles, air_kelvin), F64(bar))
     }
 
     expect_same_numbers(run_command(command).stdout, rows)
+    if exit is some(kelvin) {
+      expect rows.all(row => number(row["exit_K"]) == F64(kelvin))
+      flames = csv_rows(run_command("{burner_only} --csv").stdout)
+      expect rows.map(row => row["T_K"]) == flames.map(row => row["T_K"])
+    }
   })
 }
 

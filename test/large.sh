@@ -19,6 +19,18 @@ awk -F, '
   END { exit bad || NR != 5001 }
 ' sweep.csv
 
+# A furnace's books balance in every row, and its soot stops where the note says.
+"$PROGRAM" "$sample" --fuel CH4 --from 0.001 --to 5 --step 0.001 --exit-temp 450 --csv > furnace.csv 2> notes
+limit=$(sed -n 's/.* at an air ratio of \(.*\) and 450.0 K.$/\1/p' notes)
+awk -F, -v limit="$limit" '
+  NR == 1 { for (i = 1; i <= NF; i++) at[$i] = i; next }
+  {
+    total = $at["heat_pct"] + $at["flue_pct"] + $at["unburnt_pct"]
+    if (total < 99.9985 || total > 100.0015 || ($at["soot_mol"] > 0) != ($1 < limit + 0)) { print; bad = 1 }
+  }
+  END { exit bad || NR != 5001 }
+' furnace.csv
+
 # The sample table with 2,000 made-up compounds, which is about the size of NASA's database.
 cp "$sample" large.csv
 awk 'BEGIN {
