@@ -1,6 +1,7 @@
 // A burner's two inlets, and what they feed it at each air ratio.
 import ./furnace { Furnace }
 import ./inlet { Share, Stream }
+import ./laws
 import ./species { Species }
 
 pub table BadBurner | message: Str {
@@ -29,7 +30,14 @@ pub fn Burner.new(fuel: Stream, air: Stream, bar: F64) -> Burner {
 
 // `fuel` is the blend that the fuel's stream was made from.
 pub fn Burner.add_furnace(edit self, known: [Species], fuel: [Share], exit_kelvin: F64) {
-  // The feed has the same elements at every air ratio.
+  claim succeeds == laws.is_within_rows(exit_kelvin, known, (old self).feed(1.0).atoms)
+  claim if succeeds {
+    @furnace is some(fired) and identical(fired.exit_kelvin, exit_kelvin)
+  }
+
+  claim identical((@fuel, @air, @bar), (old @fuel, old @air, old @bar))
+
+  // The feed has the same elements at every air ratio, as `supplies` claims.
   @furnace = Furnace(known, fuel, @feed(1.0).atoms, exit_kelvin)
 }
 
