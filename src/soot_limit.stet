@@ -26,6 +26,7 @@ pub fn find_all(known: [Species], setup: Burner, runs: [Run]) -> List<SootLimit>
   first = runs.first() else return []
   var walk = Walk { start: first.ratio, last_flame: side_of(first) }
   for index in 1..runs.size {
+    // This is what makes each limit real, narrow and in order.
     invariant walk.start == first.ratio and walk.is_at(runs[index - 1], known, setup)
     invariant every run in runs[..index] { walk.has_passed(run) }
     invariant has_each_change(walk.limits, runs[..index])
