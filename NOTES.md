@@ -59,4 +59,6 @@ With `--exit-temp`:
   enthalpy, so an exhaust with HCl can have a negative Unburnt.
 - The percents need every fuel with more than 0 parts, every possible product and each needed gas at
   298.15 K. They don't need a species that's only in the air. They also need a heating value above 0.
+- A heating value under one part in 10^13 of the fuel's enthalpies counts as 0. The percents are also
+  `?` if one would overflow a float, and a row whose heat would has no exhaust.
 - A number that rounds to zero has no minus sign.

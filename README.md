@@ -2,7 +2,8 @@
 
 Finds how hot a burner's flame gets, and what its exhaust is made of, across a range of air supplies.
 It looks for the mixture of ideal gases and solid soot with the lowest free energy, at the
-temperature where that mixture holds the same energy as the inlets. No heat is lost to the walls.
+temperature where that mixture holds the same energy as the inlets. No heat is lost to the walls,
+unless you ask for a furnace's heat balance.
 
 Build it with `stet build -o flame`. Then:
 
@@ -28,16 +29,52 @@ Liquid octane, and then natural gas in preheated air at 10 bar, as CSV:
 | `--fuel`, `--air` | A formula, or several with their parts by mole, spelled as in the table | air is `O2:21,N2:79` |
 | `--fuel-temp`, `--air-temp` | Inlet temperatures, in kelvins | 298.15 |
 | `--pressure` | Absolute pressure, in bar | 1.01325 |
+| `--exit-temp` | The temperature at which a furnace's exhaust leaves, in kelvins | no heat is lost |
 | `--from`, `--to`, `--step` | Air ratios. 1 is just enough air to burn the fuel, and 1.2 is 20% more | 0.2, 2, 0.1 |
-| `--csv` | Print every gas as a mole fraction, with more digits. The note on soot goes to standard error | |
+| `--csv` | Print every gas as a mole fraction, with more digits. The notes on soot and the furnace go to standard error | |
 
 A row that has no flame says why, as in `out of range: above 3500 K, where the table ends for O2`,
 and the other rows are still printed. The exit code is 0 if every row has a flame, 1 if some don't,
-2 for a bad option, inlet or table, 3 if the output or the note on soot couldn't be written, and 141
+2 for a bad option, inlet or table, 3 if the output or a note couldn't be written, and 141
 if the output's reader went away.
 
 **A sooty band between two clean rows needs a finer `--step` to be seen.** For example,
 `--fuel CH4,H2:3 --from 0.05` misses one from 0.079 to 0.143, which `--step 0.01` finds.
+
+## A furnace
+Give `--exit-temp` to see how much heat reaches the load, and what excess air or preheat is worth:
+
+    $ ./flame examples/properties.csv --fuel CH4 --from 1.1 --to 1.5 --step 0.2 --exit-temp 450
+      Air     Air   Flame    Heat   Heat  Flue  Unburnt  Soot      N2     O2    CO2     H2O
+    ratio     mol       K  kJ/mol   %LHV  %LHV     %LHV   mol       %      %      %       %
+      1.1  10.476  2142.6   748.3  93.24  6.76     0.00     -  72.116  1.743  8.714  17.427
+      1.3  12.381  1947.4   739.8  92.18  7.82     0.00     -  73.096  4.484  7.473  14.947
+      1.5  14.286  1780.3   731.3  91.12  8.88     0.00     -  73.832  6.542  6.542  13.084
+
+    Soot isn't stable in any of these exhausts.
+    The exhaust leaves at 450.0 K. The fuel's lower heating value (LHV) is 802.6 kJ/mol.
+    Air and soot are per mole of fuel. Gases are percent of the wet gas, by mole.
+    Under 0.001% in every row: CO, H2, OH, H, O, NO, CH4, C2H2, NH3, HCN.
+
+Soot, its limits and the gases are now those of the equilibrium at the exit temperature. Flame is
+still the temperature with no heat lost.
+
+- **Heat** is the inlets' enthalpy less the exhaust's, per mole of fuel, and then as a percent of the
+  fuel's lower heating value at 298.15 K. It's negative where heat must be supplied, and may pass 100.
+- **Flue** is the heat that the exhaust would give up if brought to 298.15 K with its makeup unchanged.
+- **Unburnt** is the exhaust's own lower heating value, soot included.
+
+The three add up to 100, plus the air's own heating value and any preheat.
+
+**Water never condenses, so heat is understated below the dew point,** which is about 330 K for
+methane in air.
+
+An exit temperature outside any possible product's rows is refused, with exit code 2. If only a
+row's flame is unknown, Flame is `?` and the reason ends the line. If its exhaust is unknown, the row
+has just its air and the reason. Either gives exit code 1. The percents are `?` if the fuel's heating
+value isn't above 0, or if the table lacks something at 298.15 K: a fuel, a possible product, or the
+CO2, steam, SO2 or N2 that a supplied element burns to. With `--csv`, a `?` is blank, and
+`exit_K,heat_kJ,heat_pct,flue_pct,unburnt_pct` follow `T_K`.
 
 ## The table
 It's a CSV file with a row for each species and temperature, and each species' temperatures rise.
@@ -88,19 +125,30 @@ flame temperatures to within 5 K, but use data of your own for design work.
   the rows and don't overlap. Each one's sides are real flames, one with soot and one without. They're
   a millionth of an air ratio apart, or else there's no flame a millionth inside either. Finding a
   limit that the rows' own flames don't show, next to a row that's out of range, is only tested.
+  In a furnace, all of this goes for the exhausts.
+- An exit temperature is accepted just if it's within the rows of every possible product. Each row's
+  exhaust is at that temperature, and lists the same products as a flame would. Its Flame, or the
+  reason that it has none, is what the burner alone gives.
+- Percents are given only if the fuel's heating value is above 0. Heat, flue and unburnt then add up,
+  within 0.0001, to the feed's enthalpy less that of what it burns to, as a percent of that value.
+  That's proved for heating values from 1 kJ to 100 GJ, with heat and enthalpies up to 100 GJ, per
+  mole of fuel. The heating value, what the feed burns to, the split between flue and unburnt, and
+  that percents are given whenever they can be, are only tested.
 
-**Checked on every run.** A row whose answer fails one of these has no numbers. It's proved that
-every row's flame meets them, for that row's feed and the burner's pressure. src/laws.stet states
-them from the table's formulas and properties, with sums and limits that the solver doesn't share.
+**Checked on every run.** A flame or an exhaust that fails one of these isn't given. It's proved that
+every row's flame and exhaust meet them, for that row's feed and the burner's pressure. src/laws.stet
+states them from the table's formulas and properties, with sums and limits that the solver doesn't
+share.
 - Each element is conserved to one part in a billion, and no amount is negative.
 - The mixture meets the conditions for the lowest free energy to one part in ten million, including
   whether soot is stable. A gas's fraction may also be off by 1e-100. That these conditions make it
   the lowest is textbook chemistry, and is only tested here.
-- The energy balances to 0.01 J for each mole of atoms, which is about 0.001 K.
+- The energy balances to 0.01 J for each mole of atoms, which is about 0.001 K. For a furnace's
+  exhaust, that counts the heat that it gave up.
 
 **Only tested:** that the search finds an answer, whether the products can hold the atoms, the
 options and that each reaches the right inlet, the table's units, the exit codes, and all of the
 printing, including the notes on soot. The tests use flames that can be worked out by hand,
 well-known flame temperatures, a separate solver's results, and made-up gases that are hard to
 balance. For generated command lines, src/audit.tests also checks the printed rows' atoms, energy
-and equilibrium, with none of the program's code.
+and equilibrium, and a furnace's percents and books, with none of the program's code.
