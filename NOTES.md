@@ -1,7 +1,10 @@
 # Notes
 
 ## Open questions about the spec
-None.
+- What should `--dry` do with a gas whose elements weren't all supplied, such as CO2 when burning
+  hydrogen? Each named gas is to get a column, but such a product is always left out (rule 2). For
+  now it stays out of the mixture, the wet columns and the notes, and the column that was asked for
+  reads exactly 0, as an analyzer would. The other choices are to drop that column, or to refuse it.
 
 ## Rules that must always hold
 1. My formulas are counted exactly, however their parentheses nest, or else they're refused.
@@ -15,6 +18,8 @@ None.
    plus what it took to bring both from 298.15 K to their inlet temperatures, within rounding.
 9. The exhaust at my exit temperature keeps every rule that a flame's does, except that it holds the
    inlets' energy less the heat that I'm told of.
+10. A dry figure comes from the same mixture as its row's wet ones, with only the steam taken out.
+11. Asking for dry figures changes no other number or note, and without `--dry` nothing changes.
 
 ## Other rules that a user would notice
 - The inlets' enthalpies come from the same table as the products'. One row is enough for a fuel
@@ -62,3 +67,9 @@ With `--exit-temp`:
 - A heating value under one part in 10^13 of the fuel's enthalpies counts as 0. The percents are also
   `?` if one would overflow a float, and a row whose heat would has no exhaust.
 - A number that rounds to zero has no minus sign.
+
+With `--dry`:
+- If the table spells steam in several ways, as `H2O` and `HOH`, all of them are taken out. A gas
+  with other counts, such as `(H2O)2`, is part of the dry gas.
+- A gas that's under 0.001% in every row is still named in that note, even if it has a dry column.
+- The dry columns and their note are there even if no row has figures.
