@@ -1,3 +1,4 @@
+import ./flame { Amount }
 import ./property_table
 
 // Steam is spelled in three ways, next to gases and inlets that are nearly steam.
@@ -39,4 +40,40 @@ test "a name can't be given twice" {
 test "a name can't be empty" {
   expect refusal(each("", " ", ",", "O2,", ",O2", "O2, ,N2"))
     == "a name is empty: expected gases such as O2,CO2"
+}
+
+fn reading(list: Str, gases: [(Str, F64)], soot_moles: F64 = 0.0) -> List<F64>? {
+  amounts = gases.map(((name, moles)) => Amount { name, moles })
+  Analyzer(known(), list).fractions(Flame { kelvin: 300.0, gases: amounts, soot_moles })
+}
+
+test "every spelling of steam is taken out, and no other gas" {
+  gases = [
+    ("H2O(g)", 3.0),
+    ("N2", 4.0),
+    ("HOH", 5.0),
+    ("O2", 1.0),
+    ("OH", 1.0),
+    ("(H2O)2", 2.0),
+    ("OH2", 7.0),
+  ]
+  expect reading("O2,(H2O)2,N2", gases) == [0.125, 0.25, 0.5]
+}
+
+test "soot isn't part of the dry gas" {
+  expect reading("O2", [("N2", 3.0), ("O2", 1.0)], soot_moles: each(0.0, 4.0, 1e9)) == [0.25]
+}
+
+test "a gas that was left out of the exhaust reads 0" {
+  expect reading("CO2(g),O2", [("O2", 1.0), ("HOH", 1.0)]) == [0.0, 1.0]
+}
+
+test "there are figures down to a millionth of the wet gas" {
+  expect reading("O2", [("O2", 1.0), ("HOH", 999_999.0)]) == [1.0]
+  expect reading("O2", [("O2", 1.0), ("HOH", 999_999.001)]) is none
+  expect reading("O2", [("HOH", 1.0)]) is none
+}
+
+test "a gas that's nearly all steam keeps its digits" {
+  expect reading("O2", [("O2", 1e-6), ("HOH", 1.0), ("N2", 1e-6)]) == [0.5]
 }
