@@ -2,6 +2,7 @@
 import csv
 import printf
 import unicode
+import ./analyzer { Analyzer }
 import ./flame { Flame }
 import ./furnace { Balance, Furnace }
 import ./heating_value
@@ -15,6 +16,7 @@ pub data Results {
   soot_limits: List<SootLimit>,
   is_soot_unknown: Bool,  // Carbon is supplied, but the table has no soot.
   furnace: Furnace? = none,
+  analyzer: Analyzer? = none,
 }
 
 pub fn text(results: Results) -> Text {
@@ -22,6 +24,7 @@ pub fn text(results: Results) -> Text {
   var notes = soot_notes(results)
   if results.furnace is some(fired) { notes.push(furnace_note(fired)) }
   notes.push("Air and soot are per mole of fuel. Gases are percent of the wet gas, by mole.")
+  if results.analyzer is not none { notes.push("Columns in %dry leave out the steam.") }
   if not traces.is_empty() {
     notes.push("Under {least_percent}% in every row: {traces.join(", ")}.")
   }
@@ -38,6 +41,7 @@ pub fn csv_text(results: Results) -> Text {
   }
 
   header.append(["soot_mol", "gas_mol"] + gases)
+  if results.analyzer is some(reader) { header.append(reader.gases.map(name => "{name}_dry")) }
   var out = csv.Writer.for_programs(',', line_ending: :lf)
   out.write_row(header)
   for run in results.runs {
@@ -53,6 +57,9 @@ pub fn csv_text(results: Results) -> Text {
       soot = if results.is_soot_unknown { "" } else { scientific(found.soot_moles) }
       row.append([soot, scientific(found.gas_moles())])
       for name in gases { row.push(scientific(found.fraction(name))) }
+      if results.analyzer?.fractions(found) is some(dry) {
+        row.append(dry.map(fraction => scientific(fraction)))
+      }
     }
 
     row.grow_to(header.size, "")
@@ -77,6 +84,11 @@ fn percent_cells(balance: Balance, places: Int, unknown: Str) -> List<Text> {
   [percents.heat, percents.flue, percents.unburnt].map(value => fixed(value, places))
 }
 
+fn dry_cells(reader: Analyzer, found: Flame) -> List<Text> {
+  fractions = reader.fractions(found) else return reader.gases.map(_ => "?")
+  fractions.map(fraction => (100.0 * fraction).to_fixed(4))
+}
+
 fn first_exhaust(runs: [Run]) -> read Flame? {
   runs.first_where(run => run.exhaust() is not none)?.exhaust()
 }
@@ -89,7 +101,14 @@ fn grid(results: Results, shown: [Text]) -> Text {
     units.append(["kJ/mol", "%LHV", "%LHV", "%LHV"])
   }
 
-  var rows: List<List<Text>> = [titles + ["Soot"] + shown, units + ["mol"] + shown.map(_ => "%")]
+  titles.append(["Soot"] + shown)
+  units.append(["mol"] + shown.map(_ => "%"))
+  if results.analyzer is some(reader) {
+    titles.extend(reader.gases)
+    units.append(reader.gases.map(_ => "%dry"))
+  }
+
+  var rows: List<List<Text>> = [titles, units]
   for run in results.runs {
     var row: List<Text> = [ratio_text(run.ratio, max(places, 1)), run.air_moles.to_fixed(3)]
     if run.exhaust() is some(found) {
@@ -101,6 +120,7 @@ fn grid(results: Results, shown: [Text]) -> Text {
 
       row.push(if results.is_soot_unknown { "?" } else { soot_cell(found) })
       for name in shown { row.push(percent(found, name).to_fixed(3)) }
+      if results.analyzer is some(reader) { row.append(dry_cells(reader, found)) }
     }
 
     rows.push(row)

@@ -1,5 +1,6 @@
 import ./flame { Amount }
 import ./heating_value { Percents }
+import ./samples
 import ./soot_limit { Side }
 import ./sweep { Outcome }
 
@@ -138,4 +139,69 @@ test "a furnace's limit that couldn't be narrowed speaks of exhausts" {
 
   expect soot_notes(Results { ..furnace_results(), soot_limits: [limit] })[0]
     .ends_with(" 0.1 and 2, where some exhausts are unknown.")
+}
+
+// The first row's exhaust is half steam, the second's is all steam, and the third has none.
+fn dry_results() -> Results {
+  outcomes = [0.5, 0.0].map(dry_moles => {
+    gases: List<Amount> = [
+      Amount { name: "N2", moles: dry_moles * 0.999996 },
+      Amount { name: "H2O", moles: 0.5 },
+      Amount { name: "NO", moles: dry_moles * 0.000004 },
+    ]
+    Outcome.burns(Flame { kelvin: 2000.0, gases, soot_moles: 0.0 })
+  })
+
+  Results {
+    ..results_of(outcomes + [Outcome.unsolved(:too_little("N"))]),
+    analyzer: Analyzer(samples.all(), "NO,N2"),
+  }
+}
+
+test "dry figures come last, in the rows that have enough dry gas" {
+  expect text(dry_results()) == """
+         Air    Air   Flame  Soot      N2      H2O      NO       N2
+       ratio    mol       K   mol       %        %    %dry     %dry
+    1.000000  2.000  2000.0     -  50.000   50.000  0.0004  99.9996
+    1.000001  2.000  2000.0     -   0.000  100.000       ?        ?
+    1.000002  2.000  the amount of N is too small to compute with
+
+    Soot isn't stable in any of these flames.
+    Air and soot are per mole of fuel. Gases are percent of the wet gas, by mole.
+    Columns in %dry leave out the steam.
+    Under 0.001% in every row: NO.
+
+    """
+  expect csv_text(dry_results()) == """
+    air_ratio,air_mol,status,T_K,soot_mol,gas_mol,N2,H2O,NO,NO_dry,N2_dry
+    1,2.000000e+00,ok,2000.000,0.000000e+00,1.000000e+00,4.999980e-01,5.000000e-01,2.000000e-06,4.000000e-06,9.999960e-01
+    1.000001,2.000000e+00,ok,2000.000,0.000000e+00,5.000000e-01,0.000000e+00,1.000000e+00,0.000000e+00,,
+    1.000002,2.000000e+00,the amount of N is too small to compute with,,,,,,,,
+
+    """
+}
+
+test "a row whose flame is unknown has its dry figures before the reason" {
+  results = Results { ..furnace_results(), analyzer: Analyzer(samples.all(), "N2") }
+  expect text(results)
+    .lines()[3]
+    .ends_with("  100.000  100.0000  the search found no mixture that passes the checks")
+}
+
+test "the dry columns are there even if no row has figures" {
+  results = Results { ..dry_results(), runs: results_of([:unsolved(:too_little("N"))]).runs }
+  expect text(results) == """
+      Air    Air  Flame  Soot    NO    N2
+    ratio    mol      K   mol  %dry  %dry
+      1.0  2.000  the amount of N is too small to compute with
+
+    Air and soot are per mole of fuel. Gases are percent of the wet gas, by mole.
+    Columns in %dry leave out the steam.
+
+    """
+  expect csv_text(results) == """
+    air_ratio,air_mol,status,T_K,soot_mol,gas_mol,NO_dry,N2_dry
+    1,2.000000e+00,the amount of N is too small to compute with,,,,,
+
+    """
 }
