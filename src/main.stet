@@ -2,6 +2,7 @@
 import cli
 import io
 import system
+import ./analyzer { Analyzer }
 import ./burner { Burner }
 import ./inlet
 import ./property_table
@@ -25,6 +26,7 @@ data Options {
   first: AirRatio = 0.2,  // the first air ratio, where 1 is just enough air to burn the fuel
   last: AirRatio = 2,  // the last air ratio
   step: AirRatio = 0.1,  // the step between air ratios
+  dry: Text?,  // the gases that an analyzer reads with the steam taken out, as in O2,CO2,CO,NO
   csv: Bool,  // print CSV, with every gas and more digits
 }
   where first <= last, "--from is above --to",
@@ -41,7 +43,8 @@ Options is cli.Cli {
   exit_temp as "--exit-temp KELVIN",
   first as "--from RATIO",
   last as "--to RATIO",
-  step as "--step RATIO"
+  step as "--step RATIO",
+  dry as "--dry GASES"
 }
 
 // Each case holds the message for the user.
@@ -72,10 +75,16 @@ fn set_up(known: [Species], options: Options) -> Burner {
   setup
 }
 
+fn set_up_analyzer(known: [Species], options: Options) -> Analyzer? {
+  gases = try options.dry
+  Analyzer(known, gases) catch e { fail Failure.bad_input("--dry: {e.message}") }
+}
+
 // Returns whether every air ratio had a flame and an exhaust.
 fn run(options: Options) -> Bool {
   known = read_table(options.properties)
   setup = set_up(known, options)
+  reader = set_up_analyzer(known, options)
   runs = sweep.ratios(options.first, options.last, options.step)
     .map(ratio => sweep.run(known, setup, ratio))
   results = report.Results {
@@ -83,6 +92,7 @@ fn run(options: Options) -> Bool {
     soot_limits: soot_limit.find_all(known, setup, runs),
     is_soot_unknown: setup.supplies("C") and not known.any(one => one.role == :soot),
     furnace: setup.furnace,
+    analyzer: reader,
   }
 
   output = if options.csv { report.csv_text(results) } else { report.text(results) }

@@ -557,3 +557,136 @@ test "a species that's only in the air isn't needed at 298.15 K" with scenarios 
     expect wet.stderr.ends_with(" K. The table lacks H2O(l) at 298.15 K.\n")
   })
 }
+
+// ## Dry figures
+
+fn with_tagged_steam() -> Text { coarse_table.utf8_lossy().replace("H2O,gas", "H2O(g),gas") }
+
+test "a furnace's exhaust, as an analyzer reads it" with scenarios {
+  options = "--fuel CH4 --from 1.1 --to 1.5 --step 0.2 --exit-temp 450 --dry O2,CO2,CO"
+  stdout = """
+      Air     Air   Flame    Heat   Heat  Flue  Unburnt  Soot      N2     O2    CO2     H2O      O2      CO2      CO
+    ratio     mol       K  kJ/mol   %LHV  %LHV     %LHV   mol       %      %      %       %    %dry     %dry    %dry
+      1.1  10.476  2143.5   747.5  93.14  6.86     0.00     -  72.116  1.743  8.714  17.427  2.1106  10.5528  0.0000
+      1.3  12.381  1947.2   738.9  92.07  7.93     0.00     -  73.096  4.484  7.473  14.947  5.2720   8.7866  0.0000
+      1.5  14.286  1777.1   730.3  91.00  9.00     0.00     -  73.832  6.542  6.542  13.084  7.5269   7.5269  0.0000
+
+    Soot isn't stable in any of these exhausts.
+    The exhaust leaves at 450.0 K. The fuel's lower heating value (LHV) is 802.6 kJ/mol.
+    Air and soot are per mole of fuel. Gases are percent of the wet gas, by mole.
+    Columns in %dry leave out the steam.
+    Under 0.001% in every row: CO, H2, OH, NO, CH4.
+
+    """
+  with_tool(() => {
+    expect run_on(coarse_table, options) == CommandResult { stdout }
+  })
+}
+
+test "dry figures of flames, in the order given" with scenarios {
+  options = "--fuel CH4:9,N2:1 --from 0.8 --to 1.2 --step 0.2 --dry NO,CO,O2"
+  stdout = """
+      Air     Air   Flame  Soot      N2     O2    CO2     H2O     CO     H2     OH     NO      NO      CO      O2
+    ratio     mol       K   mol       %      %      %       %      %      %      %      %    %dry    %dry    %dry
+      0.8   6.857  2079.4     -  67.126  0.001  5.677  18.373  5.274  3.510  0.035  0.005  0.0063  6.4610  0.0009
+      1.0   8.571  2213.5     -  71.221  0.431  8.492  18.189  0.848  0.341  0.299  0.178  0.2175  1.0366  0.5268
+      1.2  10.286  2032.6     -  72.654  3.036  7.888  15.795  0.078  0.033  0.209  0.307  0.3642  0.0923  3.6058
+
+    Soot isn't stable in any of these flames.
+    Air and soot are per mole of fuel. Gases are percent of the wet gas, by mole.
+    Columns in %dry leave out the steam.
+    Under 0.001% in every row: CH4.
+
+    """
+  with_tool(() => {
+    expect run_on(coarse_table, options) == CommandResult { stdout }
+  })
+}
+
+test "soot isn't part of the dry gas" with scenarios {
+  options = "--fuel CH4 --to 0.4 --step 0.2 --dry H2,CH4"
+  stdout = """
+      Air    Air   Flame    Soot      N2    CO2    H2O      CO      H2    CH4       H2     CH4
+    ratio    mol       K     mol       %      %      %       %       %      %     %dry    %dry
+      0.2  1.905   909.5  0.4101  39.753  3.126  6.511   8.371  38.154  4.086  40.8109  4.3702
+      0.4  3.810  1268.2       -  50.080  2.504  7.480  14.136  25.800  0.000  27.8857  0.0004
+
+    As the air is cut, soot becomes stable at an air ratio of 0.3044 and 973.8 K.
+    Air and soot are per mole of fuel. Gases are percent of the wet gas, by mole.
+    Columns in %dry leave out the steam.
+    Under 0.001% in every row: O2, OH, NO.
+
+    """
+  with_tool(() => {
+    expect run_on(coarse_table, options) == CommandResult { stdout }
+  })
+}
+
+test "dry figures as CSV, with a row that's out of range" with scenarios {
+  options = "--fuel H2 --air O2:1,N2:1 --from 1 --to 3 --step 2 --csv --dry O2,NO"
+  stdout = """
+    air_ratio,air_mol,status,T_K,soot_mol,gas_mol,N2,O2,H2O(g),H2,OH,NO,O2_dry,NO_dry
+    1,1.000000e+00,"out of range: above 2600 K, where the table ends for N2",,,,,,,,,,,
+    3,3.000000e+00,ok,2123.336,0.000000e+00,3.507027e+00,4.232429e-01,2.790356e-01,2.811347e-01,3.671509e-04,7.279944e-03,8.939753e-03,3.881611e-01,1.243592e-02
+
+    """
+  stderr = "Soot isn't stable in any of these flames.\n"
+  with_tool(() => {
+    expect run_on(with_tagged_steam(), options) == CommandResult { exit_code: 1, stdout, stderr }
+  })
+}
+
+test "there are no dry figures if the exhaust is all steam" with scenarios {
+  options =
+    "--fuel H2 --air O2:1,H2O:4 --air-temp 400 --from 0.9 --to 1.1 --exit-temp 600 --dry O2,H2"
+  stdout = """
+      Air    Air   Flame    Heat   Heat   Flue  Unburnt  Soot     O2      H2O     H2        O2        H2
+    ratio    mol       K  kJ/mol   %LHV   %LHV     %LHV   mol      %        %      %      %dry      %dry
+      0.9  2.250  2136.4   196.2  81.13  12.09    10.00     -  0.000   96.429  3.571    0.0000  100.0000
+      1.0  2.500  2129.0   219.0  90.55  13.03     0.00     -  0.000  100.000  0.000         ?         ?
+      1.1  2.750  2054.1   217.3  89.85  14.09     0.00     -  1.538   98.462  0.000  100.0000    0.0000
+
+    Soot isn't stable in any of these exhausts.
+    The exhaust leaves at 600.0 K. The fuel's lower heating value (LHV) is 241.8 kJ/mol.
+    Air and soot are per mole of fuel. Gases are percent of the wet gas, by mole.
+    Columns in %dry leave out the steam.
+    Under 0.001% in every row: OH.
+
+    """
+  with_tool(() => {
+    expect run_on(coarse_table, options) == CommandResult { stdout }
+  })
+}
+
+test "a bad list of dry gases is refused" with scenarios {
+  with_tool(() => {
+    expect run_on(with_tagged_steam(), "--fuel CH4 --dry 'O2,H2O(g)'")
+      == refused("--dry: H2O(g) is steam, which dry figures leave out")
+    expect run_on(coarse_table, "--fuel CH4 --dry 'O2,C(s)'")
+      == refused("--dry: C(s) isn't in the table with the role gas")
+    expect run_on(coarse_table, "--fuel CH4 --dry CO,O2,CO") == refused("--dry: CO is given twice")
+    expect run_on(coarse_table, "--fuel CH4 --dry ''")
+      == refused("--dry: a name is empty: expected gases such as O2,CO2")
+  })
+}
+
+test "a gas whose elements weren't supplied reads 0, and is left out of all else" with scenarios {
+  command = "table --fuel H2 --from 2 --dry CO2"
+  with_tool(() => {
+    printed = run_command(command).stdout
+    expect printed.lines()[2].ends_with(" 0.0000") and printed.count("CO2") == 1
+
+    as_csv = run_command("{command} --csv").stdout
+    expect csv_cell(as_csv, "CO2_dry") == "0.000000e+00" and as_csv.count("CO2") == 1
+  })
+}
+
+// A mole of methane takes 2 of oxygen, and makes 1 of CO2 and 2 of steam.
+test "with methane, 3% O2 is 15% excess air when dry, and 18% when wet" with scenarios {
+  options = "--fuel CH4 --from 1.15 --to 1.18 --step 0.03 --exit-temp 450 --dry O2 --csv"
+  with_tool(() => {
+    rows = csv_rows(run_command("table {options}").stdout)
+    expect number(rows[0]["O2_dry"]).is_near(0.3 / (2.3 / 0.21 - 1.0), 1e-8)  // 3.01%
+    expect number(rows[1]["O2"]).is_near(0.36 / (2.36 / 0.21 + 1.0), 1e-8)    // 2.94%
+  })
+}
