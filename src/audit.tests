@@ -155,3 +155,23 @@ fn element_potential(row: Printed, element: Size, bar: F64) -> F64 {
 
   potential(row, [Molecule.hydrogen, :oxygen, :nitrogen][element - 1], bar) / 2.0
 }
+
+// Works out each dry figure from the row's wet ones, which have seven digits.
+pub fn expect_dried(row: Printed, names: [Text]) {
+  gases = Molecule.all.filter(molecule => molecule != :steam).map(molecule => molecule.formula)
+  dry_share = gases.sum(gas => wet_fraction(row, gas))
+  for name in names {
+    cell = row["{name}_dry"]
+    if cell.is_empty() {
+      expect dry_share < 1.000001e-6
+    } else {
+      expected = wet_fraction(row, name) / dry_share
+      expect dry_share > 0.999999e-6 and number(cell).is_near(expected, 2e-6 * expected)
+    }
+  }
+}
+
+// This is 0 for a gas that was left out, or in a row that has no figures.
+fn wet_fraction(row: Printed, gas: Str) -> F64 {
+  if row.get(gas) is some(cell) and not cell.is_empty() { number(cell) } else { 0.0 }
+}

@@ -1,4 +1,5 @@
 // These tests run the real main on a simulated machine.
+import csv
 import tasks
 import server/scenarios { CommandResult, run_command, start_command, write_file }
 import ./audit { Molecule, Printed, number }
@@ -223,7 +224,7 @@ fn blend_text(parts: [(Molecule, Int)]) -> Text {
 }
 
 fn csv_rows(output: Str) -> List<Printed> {
-  lines = output.lines().map(line => line.split(',').map(cell => "{cell}"))
+  lines = csv.rows(output, ',')
   lines[1..].map(cells => Map.of_pairs(List.filled_by(cells.size, i => (lines[0][i], cells[i]))))
 }
 
@@ -689,4 +690,79 @@ test "with methane, 3% O2 is 15% excess air when dry, and 18% when wet" with sce
     expect number(rows[0]["O2_dry"]).is_near(0.3 / (2.3 / 0.21 - 1.0), 1e-8)  // 3.01%
     expect number(rows[1]["O2"]).is_near(0.36 / (2.36 / 0.21 + 1.0), 1e-8)    // 2.94%
   })
+}
+
+// The command with --dry prints what it does without, but for columns at the end and one note.
+fn expect_only_additions(command: Str, names: [Text]) {
+  with_dry = "{command} --dry {names.join(",")}"
+  (before, after) = (run_command("{command} --csv"), run_command("{with_dry} --csv"))
+  expect (after.exit_code, after.stderr) == (before.exit_code, before.stderr)
+  expect csv.rows(after.stdout, ',').map(cells => copy cells[..cells.size - names.size])
+    == csv.rows(before.stdout, ',')
+
+  (plain, dried) = (run_command(command), run_command(with_dry))
+  expect (dried.exit_code, dried.stderr) == (plain.exit_code, plain.stderr)
+
+  var lines = plain.stdout.lines().map(line => line.words().map(word => "{word}"))
+  lines[0].extend(names)
+  lines[1].append(names.map(_ => "%dry"))
+  printed = dried.stdout.lines().map(line => line.words().map(word => "{word}"))
+  for index, row in csv_rows(after.stdout) {
+    if row["gas_mol"].is_empty() { continue }
+    at = lines[0].size - names.size
+    for offset, name in names {
+      (cell, fraction) = (printed[index + 2][at + offset], row["{name}_dry"])
+      expect if fraction.is_empty() {
+        cell == "?"
+      } else {
+        number(cell).is_near(100.0 * number(fraction), 0.000056)
+      }
+
+      lines[index + 2].insert(at + offset, cell)
+    }
+  }
+
+  legend = lines.find_where(words => words.has("wet")) else panic("there's no note on wet gas")
+  lines.insert(legend + 1, "Columns in %dry leave out the steam.".words().map(word => "{word}"))
+  expect printed == lines
+}
+
+fn expect_dry_figures(command: Str, names: [Text]) {
+  rows = csv_rows(run_command("{command} --dry {names.join(",")} --csv").stdout)
+  expect not rows.is_empty()
+  for row in rows { audit.expect_dried(row, names) }
+  expect_only_additions(command, names)
+}
+
+type DryGas = Int where 0 <= it <= 5
+
+test "dry figures are the wet ones without the steam, and change nothing else" (
+  methane: Few,
+  air_parts: [Few; 2],
+  percent: Percent,
+  exit: ExitKelvin?,
+  picks: [DryGas; 3],
+) with scenarios {
+  var names = List<Text>()
+  for pick in picks {
+    names.push_unique(["O2", "CO2", "CO", "NO", "H2", "Ar"][pick])
+  }
+
+  air = "O2,N2:{air_parts[0]},H2O:{air_parts[1]}"
+  burner_only = "table --fuel H2,CH4:{3 * methane} --air {air} --pressure 50 "
+    + "--from {F64(percent / 5) / 20.0} --step 0.5"
+  command = if exit is some(kelvin) { "{burner_only} --exit-temp {kelvin}" } else { burner_only }
+
+  with_tool(() => expect_dry_figures(command, names))
+}
+
+// These have rows with no flame, with only an exhaust, with soot, and on both sides of a millionth.
+test "the same goes for rows at the edges" with scenarios {
+  options = each(
+    "--fuel H2 --air O2 --pressure 50 --step 0.4",
+    "--fuel H2 --air O2 --pressure 50 --step 0.4 --exit-temp 500",
+    "--fuel C2H2 --air O2 --from 0.05 --to 0.5",
+    "--fuel H2 --air O2 --from 0.999997 --to 1.000004 --step 0.000001 --exit-temp 400",
+  )
+  with_tool(() => expect_dry_figures("table {options}", ["H2", "CO", "O2"]))
 }

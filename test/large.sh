@@ -46,3 +46,24 @@ awk 'BEGIN {
 }' >> large.csv
 "$PROGRAM" large.csv --fuel CH4 --csv > wide.csv 2> notes
 awk -F, 'NF != 2020 { bad = 1 } END { exit bad || NR != 20 }' wide.csv
+
+# With every gas but steam read dry, the earlier columns are the same, and each dry figure is its wet
+# one over the share that isn't steam.
+gases=$(awk -F, '$2 == "gas" && $1 != "H2O" && !seen[$1]++ { print $1 }' large.csv | paste -sd, -)
+"$PROGRAM" large.csv --fuel CH4 --dry "$gases" --csv > dry.csv 2> dry_notes
+cut -d, -f1-2020 dry.csv | cmp - wide.csv
+cmp dry_notes notes
+awk -F, '
+  NR == 1 { for (i = 1; i <= NF; i++) { at[$i] = i; name[i] = $i }; next }
+  {
+    total = 0
+    for (i = 2021; i <= NF; i++) {
+      gas = substr(name[i], 1, length(name[i]) - 4)
+      expected = (gas in at) ? $at[gas] / (1 - $at["H2O"]) : 0
+      if ($i < expected * 0.999998 - 1e-300 || $i > expected * 1.000002 + 1e-300) { print $1, gas; bad = 1 }
+      total += $i
+    }
+    if (total < 0.999999 || total > 1.000001) { print $1, total; bad = 1 }
+  }
+  END { exit bad || NR != 20 }
+' dry.csv
