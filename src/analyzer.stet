@@ -1,11 +1,15 @@
 // A flue gas analyzer, which takes the steam out of its sample before it reads some of the gases.
-import ./flame { Flame }
+part proofs/analyzer
+
+import ./flame { Amount, Flame }
 import ./species { Species }
 
 const least_dry_share = 1e-6  // of the wet gas
 
 // Both lists hold names, as the table spells them.
 pub type Analyzer { pub readonly gases: List<Text>, steam: List<Text> }
+  // Steam never gets a dry figure.
+  claim every name in @gases { not @steam.has(name) }
 
 pub data BadGas { message: Text }
 
@@ -13,6 +17,14 @@ fn refuse(message: Str) -> never { fail BadGas { message } }
 
 // `list` names the gases that it reads, as in "O2, CO2".
 pub fn Analyzer.new(known: [Species], list: Str) -> Analyzer {
+  spec names = read_names(list)
+  claim succeeds
+    == (names.all_distinct(name => name) and every name in names { is_dry_gas(known, name) })
+  claim if succeeds { result.gases == names }
+  claim if succeeds {
+    every name: Text { result.steam.has(name) == names_steam(known, name) }
+  }
+
   gases = read_names(list)
   steam = known.filter(one => is_steam(one)).map(one => one.name)
   for index, name in gases {
@@ -31,19 +43,58 @@ pub fn Analyzer.new(known: [Species], list: Str) -> Analyzer {
 fn read_names(list: Str) -> List<Text> { list.split(',').map(name => "{name.trim()}") }
 
 fn is_steam(one: Species) -> Bool {
+  claim result == (one.role == :gas and has_atoms_of_water(one))
+
   one.role == :gas and one.formula.atoms == Map.of_pairs([("H", 2), ("O", 1)])
 }
 
 // Returns each of its gases' share of the dry gas, by mole, or none if there's too little dry gas.
 // A gas that was left out of the exhaust reads 0.
 pub fn Analyzer.fractions(self, exhaust: Flame) -> List<F64>? {
+  spec dry_total = exhaust.gases.filter(gas => not @steam.has(gas.name)).sum(gas => gas.moles)
+  claim (result is not none) == (dry_total / exhaust.gases.sum(gas => gas.moles) >= 1e-6)
+  claim if result is some(shares) {
+    shares.size == @gases.size and every i, name in @gases {
+      if exhaust.gases.first_where(gas => gas.name == name) is some(gas) {
+        identical(shares[i], gas.moles / dry_total)
+      } else {
+        shares[i] == 0.0
+      }
+    }
+  }
+
+  // No figure is negative, or above 100%.
+  claim if result is some(shares) and (every gas in exhaust.gases { gas.moles >= 0.0 }) {
+    every share in shares { 0.0 <= share <= 1.0 }
+  }
+
   // Subtracting the steam from the total would lose digits where the gas is nearly all steam.
-  dry = exhaust.gases.filter(gas => not @steam.has(gas.name))
-  dry_moles = dry.sum(gas => gas.moles)
+  dry_moles = exhaust.gases.filter(gas => not @steam.has(gas.name)).sum(gas => gas.moles)
   if not (dry_moles / exhaust.gas_moles() >= least_dry_share) { return none }
-  @gases.map(name => if dry.first_where(gas => gas.name == name) is some(gas) {
+  proof shares_are_within_one(exhaust.gases, @steam)
+  @gases.map(name => if exhaust.gases.first_where(gas => gas.name == name) is some(gas) {
     gas.moles / dry_moles
   } else {
     0.0
   })
+}
+
+// ## What the claims mean
+
+spec fn has_atoms_of_water(one: Species) -> Bool {
+  every symbol: Text {
+    one.formula.count(symbol) == if symbol == "H" { 2 } else if symbol == "O" { 1 } else { 0 }
+  }
+}
+
+spec fn names_steam(known: [Species], name: Text) -> Bool {
+  any one in known {
+    one.name == name and one.role == :gas and has_atoms_of_water(one)
+  }
+}
+
+spec fn is_dry_gas(known: [Species], name: Text) -> Bool {
+  not name.is_empty()
+    and (any one in known { one.name == name and one.role == :gas })
+    and not names_steam(known, name)
 }
