@@ -31,6 +31,7 @@ Liquid octane, and then natural gas in preheated air at 10 bar, as CSV:
 | `--pressure` | Absolute pressure, in bar | 1.01325 |
 | `--exit-temp` | The temperature at which a furnace's exhaust leaves, in kelvins | no heat is lost |
 | `--from`, `--to`, `--step` | Air ratios. 1 is just enough air to burn the fuel, and 1.2 is 20% more | 0.2, 2, 0.1 |
+| `--dry` | Gases to show as a flue gas analyzer reads them, separated by commas and spelled as in the table | only wet gas |
 | `--csv` | Print every gas as a mole fraction, with more digits. The notes on soot and the furnace go to standard error | |
 
 A row that has no flame says why, as in `out of range: above 3500 K, where the table ends for O2`,
@@ -75,6 +76,35 @@ has just its air and the reason. Either gives exit code 1. The percents are `?` 
 value isn't above 0, or if the table lacks something at 298.15 K: a fuel, a possible product, or the
 CO2, steam, SO2 or N2 that a supplied element burns to. With `--csv`, a `?` is blank, and
 `exit_K,heat_kJ,heat_pct,flue_pct,unburnt_pct` follow `T_K`.
+
+## As an analyzer reads it
+A flue gas analyzer dries its sample. Give `--dry` the gases that yours reads:
+
+    $ ./flame examples/properties.csv --fuel CH4 --from 1.05 --to 1.25 --step 0.1 --exit-temp 450 --dry O2,CO2,CO,NO
+      Air     Air   Flame    Heat   Heat  Flue  Unburnt  Soot      N2     O2    CO2     H2O      O2      CO2      CO      NO
+    ratio     mol       K  kJ/mol   %LHV  %LHV     %LHV   mol       %      %      %       %    %dry     %dry    %dry    %dry
+     1.05  10.000  2189.0   750.4  93.51  6.49     0.00     -  71.818  0.909  9.091  18.182  1.1111  11.1111  0.0000  0.0000
+     1.15  10.952  2092.9   746.2  92.98  7.02     0.00     -  72.390  2.510  8.367  16.733  3.0144  10.0478  0.0000  0.0000
+     1.25  11.905  1994.5   741.9  92.44  7.56     0.00     -  72.878  3.875  7.749  15.498  4.5852   9.1703  0.0000  0.0000
+
+    Soot isn't stable in any of these exhausts.
+    The exhaust leaves at 450.0 K. The fuel's lower heating value (LHV) is 802.6 kJ/mol.
+    Air and soot are per mole of fuel. Gases are percent of the wet gas, by mole.
+    Columns in %dry leave out the steam.
+    Under 0.001% in every row: CO, H2, OH, H, O, NO, CH4, C2H2, NH3, HCN.
+
+Each named gas gets a column at the end, in the order given, with its percent of the dry gas, by
+mole. That's all of the row's gas except steam, which is any gas with the atoms of H2O. Soot isn't
+gas. With `--exit-temp`, the gas is the exhaust's, and otherwise it's the flame's.
+
+**A real exhaust stops reacting as it cools, so an analyzer may read far more CO and NO than a cool
+equilibrium has.**
+
+A name that's empty, is given twice, is steam, or isn't in the table with the role `gas` is refused,
+with exit code 2. A gas with an element that wasn't supplied reads 0. Where the dry gas is under a
+millionth of the wet gas, the figures are `?`, which doesn't change the exit code. A row with no wet
+figures has no dry ones. With `--csv`, the columns come last, are named like `O2_dry` and hold mole
+fractions, and a `?` is blank.
 
 ## The table
 It's a CSV file with a row for each species and temperature, and each species' temperatures rise.
@@ -134,6 +164,12 @@ flame temperatures to within 5 K, but use data of your own for design work.
   That's proved for heating values from 1 kJ to 100 GJ, with heat and enthalpies up to 100 GJ, per
   mole of fuel. The heating value, what the feed burns to, the split between flue and unburnt, and
   that percents are given whenever they can be, are only tested.
+- The names for `--dry` are accepted just if each is a gas in the table, isn't steam and is given
+  once. Steam is just the gases with the atoms of H2O. Splitting the list into names is only tested.
+- A mixture has dry fractions just if its gases other than steam are at least a millionth of all its
+  gas. Each is then the named gas's moles over the sum of theirs, as floats, or 0 for a gas that was
+  left out. If no amount is negative, each is from 0 to 1. That a row prints the dry figures of its
+  own mixture, and that asking for them changes nothing else, are only tested.
 
 **Checked on every run.** A flame or an exhaust that fails one of these isn't given. It's proved that
 every row's flame and exhaust meet them, for that row's feed and the burner's pressure. src/laws.stet
@@ -151,4 +187,4 @@ options and that each reaches the right inlet, the table's units, the exit codes
 printing, including the notes on soot. The tests use flames that can be worked out by hand,
 well-known flame temperatures, a separate solver's results, and made-up gases that are hard to
 balance. For generated command lines, src/audit.tests also checks the printed rows' atoms, energy
-and equilibrium, and a furnace's percents and books, with none of the program's code.
+and equilibrium, a furnace's percents and books, and the dry figures, with none of the program's code.
