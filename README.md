@@ -132,59 +132,63 @@ mostly GRI-Mech 3.0's, which were written down without the source at hand. It gi
 flame temperatures to within 5 K, but use data of your own for design work.
 
 ## What's proved, checked and tested
-**Proved, for every input.** None of this says that the program finishes, or never crashes.
-- If a formula is accepted, its atom counts are exactly what its text spells, at any nesting. That
-  good formulas are accepted is only tested.
+Here the *feed* is a mole of fuel with its air, and a *possible product* is a gas or soot in the
+table whose elements are all in the feed. A species' *range* runs from its first temperature in the
+table to its last. A *row* is a line of the results, for one air ratio.
+
+**Proved, for every input.** The proofs stop short of the printing, and don't say that the program
+finishes, or never crashes.
+- If a formula is accepted, its atom counts are exactly what its text spells, at any nesting.
 - In a table that's accepted, each species has a name of its own, the atoms that it spells, and
-  rising temperatures. No gas is there both with `(g)` and without, and only `C(s)` is soot. Reading
-  the numbers is only tested.
-- The feed has an element just when the fuel or the air has a species, with more than 0 parts, whose
-  formula does. Its atoms and its enthalpy are the sums of theirs, as floats. Splitting a blend into
-  names and parts is only tested, and so is how much air a ratio stands for.
-- A flame lists a gas only if all of its elements are in the feed, and lists every such gas. It has
-  soot only if the table does and the feed has carbon.
-- A species' properties are found only from its first row's temperature to its last's, and are
-  interpolated only between rows on either side. An inlet outside its rows is refused, unless it has
-  0 parts. A flame's temperature is within the rows of every possible product. The interpolated
-  values are only tested.
-- A flame is called too hot only at the last row of a possible product, and only if the equilibrium
-  there holds less energy than the feed. The same goes, the other way round, for too cold. If it's
-  said that one product's rows end before another's start, they do. That a flame beyond the table
-  gets one of these reasons, and not some other, is only tested.
-- There's a soot limit between any two rows' flames of which just one has soot. Limits lie within
-  the rows and don't overlap. Each one's sides are real flames, one with soot and one without. They're
-  a millionth of an air ratio apart, or else there's no flame a millionth inside either. Finding a
-  limit that the rows' own flames don't show, next to a row that's out of range, is only tested.
-  In a furnace, all of this goes for the exhausts.
-- An exit temperature is accepted just if it's within the rows of every possible product. Each row's
-  exhaust is at that temperature, and lists the same products as a flame would. Its Flame, or the
-  reason that it has none, is what the burner alone gives.
-- Percents are given only if the fuel's heating value is above 0. Heat, flue and unburnt then add up,
-  within 0.0001, to the feed's enthalpy less that of what it burns to, as a percent of that value.
-  That's proved for heating values from 1 kJ to 100 GJ, with heat and enthalpies up to 100 GJ, per
-  mole of fuel. The heating value, what the feed burns to, the split between flue and unburnt, and
-  that percents are given whenever they can be, are only tested.
+  rising temperatures. No gas is there both with `(g)` and without, and only `C(s)` is soot.
+- The feed has just the elements of the fuel's and the air's species, leaving out any with 0 parts.
+  Its atoms and its enthalpy are the sums of theirs, apart from rounding.
+- A flame lists every gas that's a possible product, and no other. It has soot only if that's a
+  possible product too.
+- Nothing is extrapolated. An inlet outside its range is refused, unless it has 0 parts, and a
+  flame's temperature is within the range of every possible product.
+- A flame is called too hot only if the equilibrium at the end of the named product's range still
+  holds less energy than the feed. Too cold is the reverse. If two products' ranges are said not to
+  overlap, they don't.
+- If one row's flame has soot and another's doesn't, a soot limit is found between them. Each limit
+  is within the air ratios that you asked for, and none is given twice. It's pinned between a sooty
+  flame and a clean one, a millionth of an air ratio apart, unless unknown flames lie between them.
+  With `--exit-temp`, all of this goes for the exhausts.
+- An exit temperature is accepted just if it's within the range of every possible product. Each
+  exhaust is at that temperature, and lists the same products as a flame would. The Flame beside it,
+  or the reason for having none, is the same as without `--exit-temp`.
+- A furnace's percents are given only if the fuel's heating value is above 0. Heat, Flue and Unburnt
+  then add up, within 0.0001, to the feed's enthalpy less that of what it burns to, as a percent of
+  that value. **Only that total is proved, and not any one of the three.** The proof covers heating
+  values of at least 1 kJ, and energies up to 100 GJ, per mole of fuel.
 - The names for `--dry` are accepted just if each is a gas in the table, isn't steam and is given
-  once. Steam is just the gases with the atoms of H2O. Splitting the list into names is only tested.
-- A mixture has dry fractions just if its gases other than steam are at least a millionth of all its
-  gas. Each is then the named gas's moles over the sum of theirs, as floats, or 0 for a gas that was
-  left out. If no amount is negative, each is from 0 to 1. That a row prints the dry figures of its
-  own mixture, and that asking for them changes nothing else, are only tested.
+  once. Steam is every gas with the atoms of H2O, and nothing else.
+- A mixture has dry figures just if at least a millionth of its gas isn't steam. Each is then the
+  named gas's share of that dry gas, from 0 to 100%, or 0 for a gas that isn't a possible product.
 
-**Checked on every run.** A flame or an exhaust that fails one of these isn't given. It's proved that
-every row's flame and exhaust meet them, for that row's feed and the burner's pressure. src/laws.stet
-states them from the table's formulas and properties, with sums and limits that the solver doesn't
-share.
+**Checked on every run.** A flame or an exhaust that fails one of these checks isn't given. It's
+proved that every row's flame and exhaust pass them, for that row's feed and the burner's pressure.
+src/laws.stet states the checks apart from the solver, but both use the same interpolated properties.
 - Each element is conserved to one part in a billion, and no amount is negative.
-- The mixture meets the conditions for the lowest free energy to one part in ten million, including
-  whether soot is stable. A gas's fraction may also be off by 1e-100. That these conditions make it
-  the lowest is textbook chemistry, and is only tested here.
+- The mixture meets the textbook conditions for the lowest free energy, including whether soot is
+  stable, to one part in ten million. A gas's fraction may also be off by 1e-100.
 - The energy balances to 0.01 J for each mole of atoms, which is about 0.001 K. For a furnace's
-  exhaust, that counts the heat that it gave up.
+  exhaust, that counts the Heat in kJ/mol.
 
-**Only tested:** that the search finds an answer, whether the products can hold the atoms, the
-options and that each reaches the right inlet, the table's units, the exit codes, and all of the
-printing, including the notes on soot. The tests use flames that can be worked out by hand,
-well-known flame temperatures, a separate solver's results, and made-up gases that are hard to
-balance. For generated command lines, src/audit.tests also checks the printed rows' atoms, energy
-and equilibrium, a furnace's percents and books, and the dry figures, with none of the program's code.
+**Only tested:**
+- Reading the input: that good formulas, tables and blends are accepted, that every line of the table
+  is read with its role and numbers, the check on its units, splitting a blend or `--dry` into names,
+  and that each option reaches the right place.
+- The interpolated properties, and how much air a ratio stands for.
+- That the search finds an answer, and that the textbook conditions make it the lowest. That a row
+  with no flame gets the right kind of reason, such as out of range, or no room for its atoms.
+- Finding a soot limit that no two rows show, next to a row that's out of range.
+- A furnace's heating value, what its feed burns to, each of its three percents, and that they're
+  given whenever they can be.
+- That a row's dry figures come from its own mixture, and that asking for them changes nothing else.
+- The exit codes and all of the printing, including the wet percents and the notes on soot.
+
+The tests use flames that can be worked out by hand, well-known flame temperatures, a separate
+solver's results, and made-up gases that are hard to balance. For generated command lines,
+src/audit.tests also checks the printed rows' atoms, energy and equilibrium, a furnace's percents and
+books, and the dry figures, with none of the program's code.
