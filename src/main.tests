@@ -766,3 +766,17 @@ test "the same goes for rows at the edges" with scenarios {
   )
   with_tool(() => expect_dry_figures("table {options}", ["H2", "CO", "O2"]))
 }
+
+// ## Slips in the table or the command
+
+fn lacks(product: Str, element: Str) -> CommandResult {
+  refused("{element} is supplied, but the table has no {product} with the role gas")
+}
+
+test "a table is refused if a main product's name is mistyped" with scenarios {
+  (rows, options) = (coarse_table.utf8_lossy(), "--fuel CH4 --from 1 --to 1")
+  with_tool(() => {
+    expect run_on(rows.replace("H2O,gas", "H20,gas"), options) == lacks("H2O", "H")
+    expect run_on(rows.replace("CO2,gas", "Co2,gas"), options) == lacks("CO2", "C")
+  })
+}
