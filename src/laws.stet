@@ -16,6 +16,24 @@ pub spec fn soot_for(known: [Species], feed: Stream) -> Species? {
   known.first_where(one => one.role == :soot and products.is_made_of(one, feed.atoms))
 }
 
+// Each of C, H, N, O and S that's supplied has its main product among the table's gases.
+pub spec fn has_main_products(known: [Species], supply: Map<Text, F64>) -> Bool {
+  (not supply.has("C") or any one in known { is_gas(one, "C", 1, oxygen: 2) })
+    and (not supply.has("H") or any one in known { is_gas(one, "H", 2, oxygen: 1) })
+    and (not supply.has("N") or any one in known { is_gas(one, "N", 2, oxygen: 0) })
+    and (not supply.has("O") or any one in known { is_gas(one, "O", 2, oxygen: 2) })
+    and (not supply.has("S") or any one in known { is_gas(one, "S", 1, oxygen: 2) })
+}
+
+// It's a gas with these counts of the element and of oxygen, and no other atoms.
+pub spec fn is_gas(one: Species, element: Text, count: Int, oxygen: Int) -> Bool {
+  opaque
+  one.role == :gas and every symbol: Text {
+    one.formula.count(symbol)
+      == if symbol == element { count } else if symbol == "O" { oxygen } else { 0 }
+  }
+}
+
 // The exhaust lists each of those gases once, and has soot only if that could form.
 pub spec fn lists_products(exhaust: Flame, known: [Species], feed: Stream) -> Bool {
   gases = gases_for(known, feed)

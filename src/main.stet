@@ -4,12 +4,18 @@ import io
 import system
 import ./analyzer { Analyzer }
 import ./burner { Burner }
+import ./flame
 import ./inlet
+import ./laws
 import ./property_table
 import ./report
 import ./soot_limit
 import ./species { Species }
 import ./sweep { Ratio }
+
+// No flame or exhaust is worked out from a table that lacks a supplied element's main product.
+claim before flame.solve(known, feed, _) { laws.has_main_products(known, feed.atoms) }
+claim before flame.solve_at(known, feed, _, _) { laws.has_main_products(known, feed.atoms) }
 
 type Positive = F64 where 0.0 < it and it.is_finite(), "has to be a number above 0"
 type AirRatio = Ratio where it > 0, "has to be above 0"
