@@ -20,6 +20,7 @@
    inlets' energy less the heat that I'm told of.
 10. A dry figure comes from the same mixture as its row's wet ones, with only the steam taken out.
 11. Asking for dry figures changes no other number or note, and without `--dry` nothing changes.
+12. I never get a flame from a table that lacks the main product of an element that I supplied.
 
 ## Other rules that a user would notice
 - The inlets' enthalpies come from the same table as the products'. One row is enough for a fuel
@@ -59,11 +60,10 @@ With `--exit-temp`:
 - An exit temperature outside a possible product's rows is refused, even soot's where it isn't
   stable. The product that's named is the one whose rows start last, or end first.
 - A lower heating value is a mixture's enthalpy less that of the CO2, steam, SO2 and N2 that it would
-  burn to, all at 298.15 K. Each is the first species with those atoms and the role `gas`, and is
-  needed if either inlet supplies its C, H, S or N. Oxygen and other elements count as ending with no
-  enthalpy, so an exhaust with HCl can have a negative Unburnt.
-- The percents need every fuel with more than 0 parts, every possible product and each needed gas at
-  298.15 K. They don't need a species that's only in the air. They also need a heating value above 0.
+  burn to, all at 298.15 K. Each is the first species with those atoms and the role `gas`. Oxygen and
+  other elements count as ending with no enthalpy, so an exhaust with HCl can have a negative Unburnt.
+- The percents need every fuel with more than 0 parts and every possible product at 298.15 K. They
+  don't need a species that's only in the air. They also need a heating value above 0.
 - A heating value under one part in 10^13 of the fuel's enthalpies counts as 0. The percents are also
   `?` if one would overflow a float, and a row whose heat would has no exhaust.
 - A number that rounds to zero has no minus sign.

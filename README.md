@@ -73,9 +73,8 @@ methane in air.
 An exit temperature outside any possible product's rows is refused, with exit code 2. If only a
 row's flame is unknown, Flame is `?` and the reason ends the line. If its exhaust is unknown, the row
 has just its air and the reason. Either gives exit code 1. The percents are `?` if the fuel's heating
-value isn't above 0, or if the table lacks something at 298.15 K: a fuel, a possible product, or the
-CO2, steam, SO2 or N2 that a supplied element burns to. With `--csv`, a `?` is blank, and
-`exit_K,heat_kJ,heat_pct,flue_pct,unburnt_pct` follow `T_K`.
+value isn't above 0, or if the table lacks a fuel or a possible product at 298.15 K. With `--csv`, a
+`?` is blank, and `exit_K,heat_kJ,heat_pct,flue_pct,unburnt_pct` follow `T_K`.
 
 ## As an analyzer reads it
 A flue gas analyzer dries its sample. Give `--dry` the gases that yours reads:
@@ -124,6 +123,16 @@ It's a CSV file with a row for each species and temperature, and each species' t
 - `H_kJ_mol` is the enthalpy **including the enthalpy of formation** at 298.15 K.
 - `S_J_mol_K` is the absolute entropy at 1 bar. An inlet may leave it blank.
 
+Each of C, H, N, O and S that the fuel or the air supplies needs its main product: CO2, H2O, N2, O2
+or SO2. Any species with those atoms and the role `gas` will do, such as `HOH` or `H2O(g)`. The first
+that's missing, in that order, is named, with exit code 2. A species with 0 parts supplies nothing.
+
+    $ sed 's/^H2O,/H20,/' examples/properties.csv > slip.csv
+    $ ./flame slip.csv --fuel CH4
+    flame: H is supplied, but the table has no H2O with the role gas
+
+**No other missing product is noticed, not even CO or H2,** though a rich flame is wrong without them.
+
 The heat capacity is taken as constant between rows. With rows 200 K apart, that moved the flames
 that were compared by less than 0.5 K.
 
@@ -143,6 +152,8 @@ finishes, or never crashes.
   rising temperatures. No gas is there both with `(g)` and without, and only `C(s)` is soot.
 - The feed has just the elements of the fuel's and the air's species, leaving out any with 0 parts.
   Its atoms and its enthalpy are the sums of theirs, apart from rounding.
+- No flame or exhaust is worked out from a table that lacks the main product of a supplied C, H, N, O
+  or S. That check passes every table that has them.
 - A flame lists every gas that's a possible product, and no other. It has soot only if that's a
   possible product too.
 - Nothing is extrapolated. An inlet outside its range is refused, unless it has 0 parts, and a
@@ -178,7 +189,7 @@ src/laws.stet states the checks apart from the solver, but both use the same int
 **Only tested:**
 - Reading the input: that good formulas, tables and blends are accepted, that every line of the table
   is read with its role and numbers, the check on its units, splitting a blend or `--dry` into names,
-  and that each option reaches the right place.
+  and that each option reaches the right place. Which missing main product is named.
 - The interpolated properties, and how much air a ratio stands for.
 - That the search finds an answer, and that the textbook conditions make it the lowest. That a row
   with no flame gets the right kind of reason, such as out of range, or no room for its atoms.

@@ -60,3 +60,9 @@ pub fn Burner.supplies(self, symbol: Text) -> Bool {
 
   @fuel.atoms.has(symbol) or @air.atoms.has(symbol)
 }
+
+// ## What the claims mean
+
+pub spec fn Burner.has_main_products(self, known: [Species]) -> Bool {
+  laws.has_main_products(known, @fuel.atoms) and laws.has_main_products(known, @air.atoms)
+}

@@ -29,7 +29,7 @@ BadFormula is Shown {
   }
 }
 
-type Count = Int where it >= 1
+pub type Count = Int where it >= 1
 type Symbol = Text where symbols.has(it)
 
 // A formula is a list of parts. The count is none where it isn't written.

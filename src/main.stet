@@ -7,6 +7,7 @@ import ./burner { Burner }
 import ./flame
 import ./inlet
 import ./laws
+import ./main_product
 import ./property_table
 import ./report
 import ./soot_limit
@@ -62,6 +63,8 @@ fn read_table(file: cli.File) -> List<Species> {
 }
 
 fn set_up(known: [Species], options: Options) -> Burner {
+  claim if succeeds { result.has_main_products(known) }
+
   fuel = inlet.read_blend(known, options.fuel, options.fuel_temp) catch e {
     fail Failure.bad_input("fuel: {e.message}")
   }
@@ -71,6 +74,12 @@ fn set_up(known: [Species], options: Options) -> Burner {
   }
 
   var setup = Burner(fuel, air, options.pressure) catch e { fail Failure.bad_input(e.message) }
+  if main_product.first_missing(known, setup.feed(1.0).atoms) is some(missing) {
+    fail Failure.bad_input(
+      "{missing.element} is supplied, but the table has no {missing.formula} with the role gas"
+    )
+  }
+
   if options.exit_temp is some(kelvin) {
     shares = inlet.read_shares(options.fuel) catch _ { panic("the fuel has been read already") }
     setup.add_furnace(known, shares, kelvin) catch why {

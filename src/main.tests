@@ -780,3 +780,16 @@ test "a table is refused if a main product's name is mistyped" with scenarios {
     expect run_on(rows.replace("CO2,gas", "Co2,gas"), options) == lacks("CO2", "C")
   })
 }
+
+test "either inlet can call for a main product, but not with 0 parts" with scenarios {
+  rows = coarse_table.utf8_lossy().replace("CO2,gas", "CO2,inlet") + "\nH2S,inlet,298.15,-20.6,"
+  rest = "--from 2{each("", " --csv", " --exit-temp 450")}"
+  with_tool(() => {
+    expect run_on(rows, "--fuel H2 --air O2:1,CO2:4 {rest}") == lacks("CO2", "C")
+    expect run_on(rows, "--fuel H2:1,H2S:1e-320 {rest}") == lacks("SO2", "S")
+
+    plain = run_on(coarse_table, "--fuel H2 {rest}")
+    expect run_on(rows, "--fuel H2:1,H2S:0 --air O2:21,N2:79,CO2:0 {rest}") == plain
+    expect plain.exit_code == 0
+  })
+}

@@ -17,6 +17,7 @@ pub fn SootLimit.is_exact(self) -> Bool { (@more_air.ratio - @less_air.ratio).un
 // Returns the limits that are found between the rows, in order.
 pub fn find_all(known: [Species], setup: Burner, runs: [Run]) -> List<SootLimit> {
   proved require is_sweep(runs, known, setup)
+  proved require setup.has_main_products(known)
   claim every limit in result { is_real(limit, known, setup) }
   claim every limit in result { is_narrowest(limit, known, setup) }
   claim every limit in result { lies_between(limit, runs[0], runs[runs.size - 1]) }
@@ -45,6 +46,7 @@ type Walk { start: Ratio, last_flame: Side?, limits: List<SootLimit> = [] }
 fn Walk.cross(edit self, known: [Species], setup: Burner, less: Run, more: Run) {
   proved require @is_at(less, known, setup)
   proved require is_run_of(more, known, setup) and less.ratio < more.ratio
+  proved require setup.has_main_products(known)
   claim @is_at(more, known, setup) and @follows(old self)
 
   width = more.ratio - less.ratio

@@ -1,0 +1,31 @@
+import ./property_table
+
+// The species, such as "CO2,gas", and the supplied elements are each separated by spaces.
+fn missing(species: Str, elements: Str) -> Str? {
+  rows = species.words().map(one => "{one},1000,0,0\n")
+  known =
+    property_table.parse("species,role,T_K,H_kJ_mol,S_J_mol_K\nAr,gas,1000,0,0\n{rows.join("")}")
+  first_missing(known, Map.of_pairs(elements.words().map(symbol => ("{symbol}", 1.0))))?.formula
+}
+
+test "the first that's missing is named, whatever order the elements come in" {
+  names = ["CO2", "H2O", "N2", "O2", "SO2"]
+  listed = each(0..=5)
+  gases = names[..listed].map(name => "{name},gas").join(" ")
+  expect missing(gases, each("C H N O S", "S O N H C")) == names.get(listed)
+}
+
+test "an element needs just its own main product, however that's spelled" {
+  (element, formula, other) = each(
+    ("C", "CO2", "OCO"),
+    ("H", "H2O", "HOH"),
+    ("N", "N2", "NN"),
+    ("O", "O2", "(O)2"),
+    ("S", "SO2", "O2S"),
+  )
+  expect missing("{each(formula, other)}{each("", "(g)")},gas", element) is none
+  expect missing("{formula},inlet ({formula})2,gas {formula}Ar,gas {element},gas", element)
+    == formula
+}
+
+test "other elements need nothing" { expect missing("", "Ar Cl Co Si") is none }
