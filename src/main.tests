@@ -793,3 +793,12 @@ test "either inlet can call for a main product, but not with 0 parts" with scena
     expect plain.exit_code == 0
   })
 }
+
+test "a blend is refused if one of its numbers is left out" with scenarios {
+  with_tool(() => {
+    expect run_on(coarse_table, "--fuel CH4 --air O2:21,N2 --from 3 --to 3")
+      == refused("air: N2 has no number: give parts for every species, or for none")
+    expect run_on(coarse_table, "--fuel CH4,H2:3")
+      == refused("fuel: CH4 has no number: give parts for every species, or for none")
+  })
+}
