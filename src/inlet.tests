@@ -51,3 +51,22 @@ test "only carbon, hydrogen and sulfur need oxygen" {
   symbol = each("N", "Ar", "He", "F", "Cl", "Br", "B", "Si", "P", "Na", "Al", "Fe", "Co", "Se")
   expect oxygen_demand(formula.parse("C3H8S2O4{symbol}7")) == 5.0
 }
+
+type Parts = Int where 0 <= it <= 3
+type Written = List<Parts?> where 1 <= it.size <= 4
+
+test "a blend has just the numbers that were written, or equal parts if none was" (
+  written: Written,
+) {
+  names = ["CH4", "H2", "CO", "N2"]
+  endings = written.map(parts => parts.map(number => ": {number}") else "")
+  text = List.filled_by(written.size, i => " {names[i]} {endings[i]}").join(",")
+  numbers = written.filter_map(parts => parts)
+  if written.find_where(parts => parts is none) is some(first) and not numbers.is_empty() {
+    expect refusal(text).starts_with("{names[first]} has no number")
+  } else {
+    expect read_shares(text) == List.filled_by(written.size, i => {
+      Share { name: names[i], parts: if numbers.is_empty() { 1.0 } else { F64(numbers[i]) } }
+    })
+  }
+}
