@@ -37,7 +37,8 @@
   That includes a blend whose own fuel and oxygen cancel to within one part in 10^13.
 - Air ratios are above 0 and have at most 6 decimal places. The last row is the last step that
   doesn't pass `--to`.
-- A species with 0 parts in a blend supplies nothing, and one with no number has 1 part.
+- A species with 0 parts in a blend supplies nothing. That 0 counts as a number, so `CH4,H2:0` is
+  refused.
 - A count is a whole number with no leading 0, so `C02` and `CH1.8` are refused (write `C5H9`).
   So are symbols that aren't in the periodic table, charges, square brackets, a total over
   2^63 - 1, and parentheses nested 1,000 deep.

@@ -34,13 +34,16 @@ Liquid octane, and then natural gas in preheated air at 10 bar, as CSV:
 | `--dry` | Gases to show as a flue gas analyzer reads them, separated by commas and spelled as in the table | only wet gas |
 | `--csv` | Print every gas as a mole fraction, with more digits. The notes on soot and the furnace go to standard error | |
 
+In a blend, either every species has a number or none has. `CH4:1,H2:3` is a quarter methane, and
+`CH4,H2` is equal parts. `O2:21,N2` is refused, naming the first species with no number.
+
 A row that has no flame says why, as in `out of range: above 3500 K, where the table ends for O2`,
 and the other rows are still printed. The exit code is 0 if every row has a flame, 1 if some don't,
 2 for a bad option, inlet or table, 3 if the output or a note couldn't be written, and 141
 if the output's reader went away.
 
 **A sooty band between two clean rows needs a finer `--step` to be seen.** For example,
-`--fuel CH4,H2:3 --from 0.05` misses one from 0.079 to 0.143, which `--step 0.01` finds.
+`--fuel CH4:1,H2:3 --from 0.05` misses one from 0.079 to 0.143, which `--step 0.01` finds.
 
 ## A furnace
 Give `--exit-temp` to see how much heat reaches the load, and what excess air or preheat is worth:
@@ -189,7 +192,8 @@ src/laws.stet states the checks apart from the solver, but both use the same int
 **Only tested:**
 - Reading the input: that good formulas, tables and blends are accepted, that every line of the table
   is read with its role and numbers, the check on its units, splitting a blend or `--dry` into names,
-  and that each option reaches the right place. Which missing main product is named.
+  and that each option reaches the right place. Refusing a blend with a number left out, and which
+  missing main product is named.
 - The interpolated properties, and how much air a ratio stands for.
 - That the search finds an answer, and that the textbook conditions make it the lowest. That a row
   with no flame gets the right kind of reason, such as out of range, or no room for its atoms.

@@ -109,8 +109,8 @@ test "more air than a float can count is reported" {
 
 test "an element whose amount rounds to 0 is reported, and not left out" {
   expect burn("H2:1e10,CH4:1e-320", 1.0) fails NoFlame.too_little("C")
-  expect burn("CH4", 1e-6, "O2,Ar:1e-320") fails NoFlame.too_little("Ar")
-  expect burn("CH4", 1e-6, "O2,Ar:1e-300").moles("Ar").is_near(2e-306, 1e-315)
+  expect burn("CH4", 1e-6, "O2:1,Ar:1e-320") fails NoFlame.too_little("Ar")
+  expect burn("CH4", 1e-6, "O2:1,Ar:1e-300").moles("Ar").is_near(2e-306, 1e-315)
 }
 
 fn argon(joules: F64) -> Stream {

@@ -50,7 +50,7 @@ test "a burnt gas is needed just if its element is supplied" {
 
 test "a fuel or a product is needed at 298.15 K just if it takes part" {
   known = table_of("{hydrogen_rows} H2O2(l),inlet,300,-188, Ar,gas,300,0,155")
-  expect reference(known, "H2,H2O2(l):0", "H O") succeeds
+  expect reference(known, "H2:1,H2O2(l):0", "H O") succeeds
   expect reference(known, "H2,H2O2(l)", "H O") fails Lacking { name: "H2O2(l)" }
   expect reference(known, "H2", "H O Ar") fails Lacking { name: "Ar" }
 
@@ -84,6 +84,6 @@ test "a fuel that only just dries its own water has no percents, however its par
 }
 
 test "a percent that overflows a float isn't given" {
-  trace = reference(table_of("{hydrogen_rows} Ar,gas,298.15,0,155"), "Ar,H2:1e-315", "H O Ar")
+  trace = reference(table_of("{hydrogen_rows} Ar,gas,298.15,0,155"), "Ar:1,H2:1e-315", "H O Ar")
   expect trace.fuel_value > 0.0 and not trace.has_percents()
 }

@@ -56,7 +56,15 @@ pub fn read_blend(known: [Species], blend: Str, kelvin: F64) -> Stream {
   stream
 }
 
-pub fn read_shares(blend: Str) -> List<Share> { blend.split(',').map(share => read_share(share)) }
+// Either every species has a number, or none has and their parts are equal.
+pub fn read_shares(blend: Str) -> List<Share> {
+  shares = blend.split(',').map(share => read_share(share))
+  if blend.has(':') and blend.split(',').first_where(share => not share.has(':')) is some(bare) {
+    refuse("{bare.trim()} has no number: give parts for every species, or for none")
+  }
+
+  shares
+}
 
 fn read_share(share: Str) -> Share {
   (name, amount) = share.cut(':')

@@ -8,7 +8,14 @@ fn refusal(text: Str, kelvin: F64 = 298.15) -> Text {
 }
 
 test "a blend is scaled to one mole" {
-  expect blend(each("CH4:3,CO2", "CH4: 75, CO2: 25", "CH4,CO2,CH4:2", " CH4 :3, CO2 ")) == Stream {
+  text = each(
+    "CH4:3,CO2:1",
+    "CH4: 75, CO2: 25",
+    "CH4:1,CO2:1,CH4:2",
+    " CH4 :3, CO2 :1 ",
+    "CH4, CO2 ,CH4,CH4",
+  )
+  expect blend(text) == Stream {
     atoms: Map.of_pairs([("C", 1.0), ("H", 3.0), ("O", 0.5)]),
     enthalpy: 0.75 * -74_600.0 + 0.25 * -393_508.0,
     oxygen_demand: 1.5,
@@ -16,7 +23,7 @@ test "a blend is scaled to one mole" {
 }
 
 test "a species with 0 parts supplies no element, and needn't be in range" {
-  expect blend("O2,Ar:0,H2O(l):0", 400.0).atoms.keys() == ["O"]
+  expect blend("O2:1,Ar:0,H2O(l):0", 400.0).atoms.keys() == ["O"]
 }
 
 test "preheating adds enthalpy" {
@@ -33,7 +40,7 @@ test "an inlet temperature outside the table is out of range" {
 
 test "an isomer isn't taken for another" {
   expect refusal("CH3OCH3") == "CH3OCH3 isn't in the table (with the same atoms, it has C2H5OH(l))"
-  expect refusal(each("H2S", "CH4,H2S:0")) == "H2S isn't in the table"
+  expect refusal(each("H2S", "CH4:1,H2S:0")) == "H2S isn't in the table"
 }
 
 test "a badly written blend is refused" {

@@ -155,7 +155,7 @@ test "soot is unknown, and not 0, if either inlet has carbon and the table has n
       expect (result.exit_code, result.stderr) == (0, note)
     }
 
-    carbon_free = run_command("no-soot --fuel H2 --air O2,CO2:0 --to 0.2 --csv")
+    carbon_free = run_command("no-soot --fuel H2 --air O2:1,CO2:0 --to 0.2 --csv")
     expect csv_cell(carbon_free.stdout, "soot_mol") == "0.000000e+00"
   })
 }
@@ -180,7 +180,7 @@ test "CSV has a cell in every column, and its notes go to standard error" with s
 // The columns come from the first flame, so every flame has to have the same gases.
 test "CSV has a gas even if there's too little of it for the first row" with scenarios {
   with_tool(() => {
-    result = run_command("table --fuel CH4 --air O2,Ar:1e-320 --from 0.000001 --step 1 --csv")
+    result = run_command("table --fuel CH4 --air O2:1,Ar:1e-320 --from 0.000001 --step 1 --csv")
     expect csv_cell(result.stdout, "status") == "the amount of Ar is too small to compute with"
     expect csv_cell(result.stdout, "Ar") == "" and result.exit_code == 1
   })
@@ -540,9 +540,9 @@ test "just the possible products limit the exit temperature" with scenarios {
   rows = coarse_table.utf8_lossy().replace("C(s),soot,298.15,0.000,5.734\n", "")
   too_cold = "the exit temperature is out of range: below 600 K, where the table starts for C(s)"
   with_tool(() => {
-    expect run_on(rows, "--fuel H2 --air O2,CO2:4 --from 2 --exit-temp 599") == refused(too_cold)
-    expect run_on(rows, "--fuel H2 --air O2,CO2:4 --from 2 --exit-temp 600").exit_code == 0
-    expect run_on(rows, "--fuel H2,CH4:0 --from 2 --exit-temp 599").exit_code == 0
+    expect run_on(rows, "--fuel H2 --air O2:1,CO2:4 --from 2 --exit-temp 599") == refused(too_cold)
+    expect run_on(rows, "--fuel H2 --air O2:1,CO2:4 --from 2 --exit-temp 600").exit_code == 0
+    expect run_on(rows, "--fuel H2:1,CH4:0 --from 2 --exit-temp 599").exit_code == 0
   })
 }
 
@@ -550,7 +550,7 @@ test "a species that's only in the air isn't needed at 298.15 K" with scenarios 
   rows = coarse_table.utf8_lossy().replace("H2O(l),inlet,298.15", "H2O(l),inlet,300")
   rest = "--fuel-temp 300 --air-temp 300 --from 2 --exit-temp 450 --csv"
   with_tool(() => {
-    misty = run_on(rows, "--fuel CH4 --air 'O2,N2:4,H2O(l)' {rest}")
+    misty = run_on(rows, "--fuel CH4 --air 'O2:1,N2:4,H2O(l):1' {rest}")
     expect csv_cell(misty.stdout, "unburnt_pct") == "0.000" and misty.stderr.contains(" 802.6 ")
 
     wet = run_on(rows, "--fuel 'CH4,H2O(l)' {rest}")
@@ -748,8 +748,8 @@ test "dry figures are the wet ones without the steam, and change nothing else" (
     names.push_unique(["O2", "CO2", "CO", "NO", "H2", "Ar"][pick])
   }
 
-  air = "O2,N2:{air_parts[0]},H2O:{air_parts[1]}"
-  burner_only = "table --fuel H2,CH4:{3 * methane} --air {air} --pressure 50 "
+  air = "O2:1,N2:{air_parts[0]},H2O:{air_parts[1]}"
+  burner_only = "table --fuel H2:1,CH4:{3 * methane} --air {air} --pressure 50 "
     + "--from {F64(percent / 5) / 20.0} --step 0.5"
   command = if exit is some(kelvin) { "{burner_only} --exit-temp {kelvin}" } else { burner_only }
 
