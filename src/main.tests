@@ -802,3 +802,45 @@ test "a blend is refused if one of its numbers is left out" with scenarios {
       == refused("fuel: CH4 has no number: give parts for every species, or for none")
   })
 }
+
+// The coarse table, with each row's enthalpy and entropy passed through `change`.
+fn with_numbers(change: fn(Str, F64, F64) -> (F64, F64)) -> Text {
+  var rows = "species,role,T_K,H_kJ_mol,S_J_mol_K\n"
+  for cells in csv.rows(coarse_table.utf8_lossy(), ',')[1..] {
+    (enthalpy, entropy) = change(cells[0], number(cells[3]), cells[4].to_float() else 0.0)
+    rows.add("{cells[..3].join(",")},{enthalpy.to_fixed(3)},{entropy.to_fixed(3)}\n")
+  }
+
+  rows
+}
+
+fn with_steam_raised(kilojoules: F64) -> Text {
+  with_numbers(
+    (name, enthalpy, entropy) => (
+      if name == "H2O" { enthalpy + kilojoules } else { enthalpy },
+      entropy,
+    )
+  )
+}
+
+fn off_scale(line: Str, range: Str) -> CommandResult {
+  refused(
+    "given: {line}: from 270 to 320 K, its enthalpy has to be from {range}: "
+      + "enthalpies are in kJ/mol and include the enthalpy of formation at 298.15 K"
+  )
+}
+
+test "a table in calories is refused" with scenarios {
+  rows = with_numbers((_, enthalpy, entropy) => (enthalpy / 4.184, entropy / 4.184))
+  with_tool(() => {
+    expect run_on(rows, "--fuel CH4 --from 1 --to 1") == off_scale("line 14: CO2", "-399 to -389")
+  })
+}
+
+test "so is one whose steam is measured from another zero, even if no steam can form"
+    with scenarios {
+  with_tool(() => {
+    expect run_on(with_steam_raised(4.925), "--fuel CO --from 1 --to 1")
+      == off_scale("line 20: H2O", "-247 to -237")
+  })
+}
