@@ -1,6 +1,7 @@
 // Reads the table of heat properties, a CSV file with a row for each species and temperature.
 import csv
 import ./formula { Formula }
+import ./laws
 import ./species { Properties, Role, Row, Species }
 
 pub data BadTable { message: Text }
@@ -17,6 +18,13 @@ const phase_tags: List<Text> = ["(g)", "(l)", "(s)"]
 pub fn parse(text: Str) -> List<Species> {
   claim if succeeds {
     every one in result { is_sound(one) }
+  }
+
+  // Steam and CO2 have about their well-known enthalpies at room temperature.
+  claim if succeeds {
+    every one in result {
+      every row in one.rows { is_on_scale(one, row) }
+    }
   }
 
   // A name picks out one species.
@@ -45,6 +53,13 @@ pub spec fn is_sound(one: Species) -> Bool {
   (parse_name(one.name) returns spelled and identical(spelled, one.formula))
     and (every i in 1..one.rows.size { one.rows[i - 1].kelvin < one.rows[i].kelvin })
     and (one.role != :soot or one.name == "C(s)")
+}
+
+pub spec fn is_on_scale(one: Species, row: Row) -> Bool {
+  joules = row.properties.enthalpy
+  not (270.0 <= row.kelvin <= 320.0)
+    or ((not laws.is_gas(one, "H", 2, oxygen: 1) or -247e3 <= joules <= -237e3)
+      and (not laws.is_gas(one, "C", 1, oxygen: 2) or -399e3 <= joules <= -389e3))
 }
 
 pub spec fn is_tagged_twin(one: Species, other: Species) -> Bool {
