@@ -136,6 +136,11 @@ that's missing, in that order, is named, with exit code 2. A species with 0 part
 
 **No other missing product is noticed, not even CO or H2,** though a rich flame is wrong without them.
 
+To catch a table in other units or from another zero, each row from 270 to 320 K of a `gas` with the
+atoms of H2O has to have an enthalpy from -247 to -237, and of CO2 from -399 to -389, ends included.
+Otherwise the table is refused, whatever is burned, with the first such line and exit code 2.
+**A table with no such row passes, and wrong units in an inlet's rows aren't noticed.**
+
 The heat capacity is taken as constant between rows. With rows 200 K apart, that moved the flames
 that were compared by less than 0.5 K.
 
@@ -152,7 +157,8 @@ table to its last. A *row* is a line of the results, for one air ratio.
 finishes, or never crashes.
 - If a formula is accepted, its atom counts are exactly what its text spells, at any nesting.
 - In a table that's accepted, each species has a name of its own, the atoms that it spells, and
-  rising temperatures. No gas is there both with `(g)` and without, and only `C(s)` is soot.
+  rising temperatures. No gas is there both with `(g)` and without, and only `C(s)` is soot. Each row
+  of steam or CO2 from 270 to 320 K has an enthalpy in the range given above.
 - The feed has just the elements of the fuel's and the air's species, leaving out any with 0 parts.
   Its atoms and its enthalpy are the sums of theirs, apart from rounding.
 - No flame or exhaust is worked out from a table that lacks the main product of a supplied C, H, N, O
@@ -191,7 +197,7 @@ src/laws.stet states the checks apart from the solver, but both use the same int
 
 **Only tested:**
 - Reading the input: that good formulas, tables and blends are accepted, that every line of the table
-  is read with its role and numbers, the check on its units, splitting a blend or `--dry` into names,
+  is read with its role and numbers, the other checks on its units, splitting a blend or `--dry` into names,
   and that each option reaches the right place. Refusing a blend with a number left out, and which
   missing main product is named.
 - The interpolated properties, and how much air a ratio stands for.

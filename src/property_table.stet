@@ -2,6 +2,7 @@
 import csv
 import ./formula { Formula }
 import ./laws
+import ./main_product { MainProduct }
 import ./species { Properties, Role, Row, Species }
 
 pub data BadTable { message: Text }
@@ -72,6 +73,12 @@ spec fn has_no_twins(by_name: Map<Text, Species>) -> Bool {
   }
 }
 
+spec fn are_on_scale(by_name: Map<Text, Species>) -> Bool {
+  every _, one in by_name {
+    every row in one.rows { is_on_scale(one, row) }
+  }
+}
+
 // Reads a species' name, which is its formula and then perhaps a tag for its phase.
 pub fn parse_name(name: Str) -> Formula {
   claim if succeeds {
@@ -104,16 +111,18 @@ fn refuse(message: Str) -> never { fail BadTable { message } }
 
 fn add_line(edit by_name: Map<Text, Species>, line: Line) {
   proved require every name, one in by_name { one.name == name and is_sound(one) }
-  proved require has_no_twins(by_name)
+  proved require has_no_twins(by_name), are_on_scale(by_name)
   claim if succeeds {
     every name, one in by_name { one.name == name and is_sound(one) }
   }
 
   claim if succeeds { has_no_twins(by_name) }
+  claim if succeeds { are_on_scale(by_name) }
 
   row = read_row(line)
   if edit by_name.get(line.name) is some(known) {
     if line.role != known.role { refuse("its earlier rows have the role {known.role.name}") }
+    check_scale(known, row)
     check_step(known.rows[known.rows.size - 1], row, line.role)
     if line.role != :inlet { check_units(known.rows, row) }
     known.rows.push(row)
@@ -132,7 +141,9 @@ fn add_line(edit by_name: Map<Text, Species>, line: Line) {
     }
   }
 
-  by_name[line.name] = Species { name: line.name, formula: atoms, role: line.role, rows: [row] }
+  added = Species { name: line.name, formula: atoms, role: line.role, rows: [row] }
+  check_scale(added, row)
+  by_name[line.name] = added
 }
 
 fn read_row(line: Line) -> Row {
@@ -146,6 +157,26 @@ fn read_row(line: Line) -> Row {
 
   if not (line.kelvin > 0.0) { refuse("the temperature has to be above 0 K") }
   Row { kelvin: line.kelvin, properties }
+}
+
+// Steam's and CO2's enthalpies at room temperature are well known, so they show up a table that's
+// all in other units, or measured from another zero.
+fn check_scale(one: Species, row: Row) {
+  claim succeeds == is_on_scale(one, row)
+
+  if not (270.0 <= row.kelvin <= 320.0) { return }
+  if MainProduct.steam.matches(one) { check_enthalpy(row, -247.0, -237.0) }
+  if MainProduct.carbon_dioxide.matches(one) { check_enthalpy(row, -399.0, -389.0) }
+}
+
+// The limits are in kJ/mol.
+fn check_enthalpy(row: Row, least: F64, most: F64) {
+  if not (least * 1000.0 <= row.properties.enthalpy <= most * 1000.0) {
+    refuse(
+      "from 270 to 320 K, its enthalpy has to be from {least} to {most}: "
+        + "enthalpies are in kJ/mol and include the enthalpy of formation at 298.15 K"
+    )
+  }
 }
 
 // Checks that a row can follow the one before it, which catches many slips in typing.

@@ -128,3 +128,29 @@ test "however close the rows are, just the right units pass" (
     expect refusal(rows_in_units(spacing, capacity, sizes, 6)).contains("don't rise together")
   }
 }
+
+fn is_off_scale(rows: Str) -> Bool { refusal(rows).ends_with("enthalpy of formation at 298.15 K") }
+
+test "steam and CO2 have a range of enthalpies from 270 to 320 K, with all ends included" {
+  (name, least, most) = each(
+    ("H2O", -247.0, -237.0),
+    ("HOH(g)", -247.0, -237.0),
+    ("CO2", -399.0, -389.0),
+    ("OCO", -399.0, -389.0),
+  )
+  (kelvin, outside) = (each(270.0, 298.15, 320.0), each(least - 1e-13, most + 1e-13, 0.0))
+  expect refusal("{name},gas,{kelvin},{each(least, most)},200") == "accepted"
+  expect is_off_scale("{name},gas,{kelvin},{outside},200")
+  expect refusal("{name},gas,{each(269.999, 320.001)},{outside},200") == "accepted"
+}
+
+test "an inlet has no such range, and nor has any other gas" {
+  species = each("H2O(l),inlet", "H2O,inlet", "CO2,inlet", "(H2O)2,gas", "H2O2,gas", "CO,gas")
+  expect refusal("{species},298.15,-68.3,200") == "accepted"
+}
+
+test "the first row that's off that scale is named, even if it's also out of step" {
+  rows = "CO2,gas,250,-395.2,207.4\nH2O,gas,280,-242.4,186.7\n\n"
+    + "H2O,gas,300,{each(-57.8, -2418.0)},189\nCO2,gas,300,-94,214"
+  expect is_off_scale(rows) and refusal(rows).starts_with("line 5: H2O: ")
+}
