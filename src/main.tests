@@ -844,3 +844,37 @@ test "so is one whose steam is measured from another zero, even if no steam can 
       == off_scale("line 20: H2O", "-247 to -237")
   })
 }
+
+test "an option that takes a value can't be given twice" with scenarios {
+  (option, value) = each(
+    ("--fuel", "H2"),
+    ("--fuel-temp", "400"),
+    ("--air", "O2:1,N2:4"),
+    ("--air-temp", "400"),
+    ("--pressure", "2"),
+    ("--exit-temp", "450"),
+    ("--from", "1"),
+    ("--to", "1"),
+    ("--step", "1"),
+    ("--dry", "O2"),
+  )
+  fuel = if option == "--fuel" { "" } else { "--fuel CH4" }
+  with_tool(() => {
+    expect run_command("table {option} {value} {fuel} {option}{each(" ", "=")}{value}")
+      == refused("{option} was given twice (see --help)")
+  })
+}
+
+test "a second fuel doesn't replace the first" with scenarios {
+  with_tool(() => {
+    expect run_on(coarse_table, "--fuel CH4 --fuel H2 --from 1 --to 1")
+      == refused("--fuel was given twice (see --help)")
+  })
+}
+
+test "a second --csv is harmless" with scenarios {
+  with_tool(() => {
+    once = run_command("table --fuel CH4 --from 2 --csv")
+    expect run_command("table --csv --fuel CH4 --from 2 --csv") == once and once.exit_code == 0
+  })
+}
