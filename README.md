@@ -34,6 +34,9 @@ Liquid octane, and then natural gas in preheated air at 10 bar, as CSV:
 | `--dry` | Gases to show as a flue gas analyzer reads them, separated by commas and spelled as in the table | only wet gas |
 | `--csv` | Print every gas as a mole fraction, with more digits. The notes on soot and the furnace go to standard error | |
 
+An option that takes a value is refused if it's given twice, even with the same value. So write
+`--fuel CH4,H2`, and not `--fuel CH4 --fuel H2`. A second `--csv` is harmless.
+
 In a blend, either every species has a number or none has. `CH4:1,H2:3` is a quarter methane, and
 `CH4,H2` is equal parts. `O2:21,N2` is refused, naming the first species with no number.
 
@@ -198,8 +201,8 @@ src/laws.stet states the checks apart from the solver, but both use the same int
 **Only tested:**
 - Reading the input: that good formulas, tables and blends are accepted, that every line of the table
   is read with its role and numbers, the other checks on its units, splitting a blend or `--dry` into names,
-  and that each option reaches the right place. Refusing a blend with a number left out, and which
-  missing main product is named.
+  and that each option reaches the right place. Refusing a repeated option or a blend with a number
+  left out, and which missing main product or bad line is named.
 - The interpolated properties, and how much air a ratio stands for.
 - That the search finds an answer, and that the textbook conditions make it the lowest. That a row
   with no flame gets the right kind of reason, such as out of range, or no room for its atoms.

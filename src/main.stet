@@ -135,7 +135,7 @@ fn report_error(exit_code: u8, message: Str) -> u8 {
 }
 
 fn main() -> u8 {
-  options = cli.read<Options>("flame") catch e { return cli.report(e) }
+  options = cli.read<Options>("flame", reject_repeats: true) catch e { return cli.report(e) }
   is_complete = run(options) catch failure {
     return match failure {
       :bad_input(message) => report_error(2, message)
