@@ -878,3 +878,60 @@ test "a second --csv is harmless" with scenarios {
     expect run_command("table --csv --fuel CH4 --from 2 --csv") == once and once.exit_code == 0
   })
 }
+
+// ## Gases that can't form
+
+test "a gas that can't form gets no dry column, and the others keep their order" with scenarios {
+  options = "--fuel CH4,H2 --air O2:1,CO2:3 --from 0.9 --to 1.3 --step 0.4 --dry O2,NO,CO"
+  stdout = """
+      Air    Air   Flame  Soot     O2     CO2     H2O     CO     H2     OH      O2      CO
+    ratio    mol       K   mol      %       %       %      %      %      %    %dry    %dry
+      0.9  4.500  1960.1     -  0.023  67.841  27.344  4.212  0.515  0.066  0.0311  5.7968
+      1.3  6.500  1729.9     -  5.173  74.083  20.649  0.031  0.003  0.061  6.5189  0.0394
+
+    Soot isn't stable in any of these flames.
+    Air and soot are per mole of fuel. Gases are percent of the wet gas, by mole.
+    Columns in %dry leave out the steam.
+    Under 0.001% in every row: CH4.
+
+    """
+
+  // That puts steam at -237 kJ/mol, the most that's accepted.
+  with_tool(() => {
+    expect run_on(with_steam_raised(4.825), options) == CommandResult { stdout }
+  })
+}
+
+test "nor does it in CSV, where a fuel with 0 parts needs no main product" with scenarios {
+  options = "--fuel H2:1,CH4:0 --from 1.5 --to 2 --step 0.5 --csv --dry NO,CO,O2"
+  lines = coarse_table.utf8_lossy().lines().map(line => line.replace("H2O,gas", "HOH,gas"))
+  rows = lines.filter(line => not line.starts_with("CO2,")).join("\n")
+  stdout = """
+    air_ratio,air_mol,status,T_K,soot_mol,gas_mol,N2,O2,HOH,H2,OH,NO,NO_dry,O2_dry
+    1.5,3.571429e+00,ok,1954.358,0.000000e+00,4.073975e+00,6.908674e-01,5.926011e-02,2.442102e-01,2.020081e-04,2.096616e-03,3.363717e-03,4.450599e-03,7.840819e-02
+    2,4.761905e+00,ok,1636.365,0.000000e+00,5.262320e+00,7.141534e-01,9.422004e-02,1.898723e-01,6.195436e-06,3.034616e-04,1.444627e-03,1.783209e-03,1.163027e-01
+
+    """
+  stderr = "Soot isn't stable in any of these flames.\n"
+  with_tool(() => {
+    expect run_on(rows, options) == CommandResult { stdout, stderr }
+  })
+}
+
+test "with no dry column left, there's no line about them" with scenarios {
+  options = "--fuel H2 --from 1.2 --to 1.2 --exit-temp 500 --dry CO2,CO"
+  stdout = """
+      Air    Air   Flame    Heat   Heat  Flue  Unburnt  Soot      N2     O2     H2O
+    ratio    mol       K  kJ/mol   %LHV  %LHV     %LHV   mol       %      %       %
+      1.2  2.857  2213.1   220.7  91.28  8.72     0.00     -  67.234  2.979  29.787
+
+    Soot isn't stable in any of these exhausts.
+    The exhaust leaves at 500.0 K. The fuel's lower heating value (LHV) is 241.8 kJ/mol.
+    Air and soot are per mole of fuel. Gases are percent of the wet gas, by mole.
+    Under 0.001% in every row: H2, OH, NO.
+
+    """
+  with_tool(() => {
+    expect run_on(coarse_table, options) == CommandResult { stdout }
+  })
+}
