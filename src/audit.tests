@@ -34,6 +34,12 @@ fn atoms(mixture: [Portion], element: Size) -> F64 {
   mixture.sum(part => part.moles * part.molecule.atoms[element])
 }
 
+// Propane is only an inlet.
+pub fn can_form(molecule: Molecule, feed: [Portion]) -> Bool {
+  molecule != :propane
+    and every element, count in molecule.atoms { count == 0.0 or atoms(feed, element) > 0.0 }
+}
+
 // The oxygen atoms that are missing from making all of its carbon CO2, and its hydrogen H2O.
 pub fn missing_oxygen(mixture: [Portion]) -> F64 {
   2.0 * atoms(mixture, 0) + atoms(mixture, 1) / 2.0 - atoms(mixture, 2)
@@ -76,8 +82,7 @@ pub fn expect_lawful(row: Printed, fuel: [Portion], air: [Portion], bar: F64) {
   feed = fuel + air
   var exhaust = List<Portion>()
   for molecule in Molecule.all {
-    is_possible = molecule != :propane
-      and every element, count in molecule.atoms { count == 0.0 or atoms(feed, element) > 0.0 }
+    is_possible = can_form(molecule, feed)
     expect row.has(molecule.formula) == (is_possible and molecule != :soot)
     if not is_possible { continue }
     moles = if molecule == :soot {

@@ -935,3 +935,41 @@ test "with no dry column left, there's no line about them" with scenarios {
     expect run_on(coarse_table, options) == CommandResult { stdout }
   })
 }
+
+type Flammable = Int where 0 <= it <= 3
+
+test "no column or note names a gas that can't form, and any other that's asked for is there" (
+  pick: Flammable,
+  in_air: [Bool; 3],
+  exit: ExitKelvin?,
+) with scenarios {
+  fuels = [Molecule.hydrogen, :monoxide, :methane, :ammonia]
+  diluents = [Molecule.nitrogen, :dioxide, :steam]
+  fuel = List.filled_by(4, i => (fuels[i], if i == pick { 1 } else { 0 }))
+  air = List.filled_by(3, i => (diluents[i], if in_air[i] { 1 } else { 0 }))
+    + [(Molecule.oxygen, 1)]
+  feed = audit.portions(fuel + air, 1.0, 298.15)
+  gases = Molecule.all.filter(molecule => molecule is not :soot | :propane)
+  asked = gases.filter(gas => gas != :steam)
+
+  // In pure oxygen, some of these flames are too hot for the table, and then no row has figures.
+  burner_only =
+    "table --fuel {blend_text(fuel)} --air {blend_text(air)} --pressure 50 --to 1 --from 1 "
+      + "--dry {asked.map(gas => gas.formula).join(",")}"
+  command = if exit is some(kelvin) { "{burner_only} --exit-temp {kelvin}" } else { burner_only }
+
+  with_tool(() => {
+    for format in ["", " --csv"] {
+      result = run_command(command + format)
+      printed = result.stdout + result.stderr
+      words = printed.split_in(ascii_set(" \n,._\"")).list()
+      for gas in gases {
+        if not audit.can_form(gas, feed) {
+          expect not words.has(gas.formula)
+        } else if asked.has(gas) {
+          expect words.has(gas.formula)
+        }
+      }
+    }
+  })
+}
