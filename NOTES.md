@@ -1,10 +1,9 @@
 # Notes
 
 ## Open questions about the spec
-- What should `--dry` do with a gas whose elements weren't all supplied, such as CO2 when burning
-  hydrogen? Each named gas is to get a column, but such a product is always left out (rule 2). For
-  now it stays out of the mixture, the wet columns and the notes, and the column that was asked for
-  reads exactly 0, as an analyzer would. The other choices are to drop that column, or to refuse it.
+- Does rule 13 reach the fixed wording? With no carbon, there's still a Soot column of `-` and the note
+  "Soot isn't stable", as the owner's own cases for hydrogen have them. With no hydrogen, the note on
+  `%dry` likewise still mentions steam. For now the rule goes for the names in the table, and those stay.
 
 ## Rules that must always hold
 1. My formulas are counted exactly, however their parentheses nest, or else they're refused.
@@ -21,6 +20,7 @@
 10. A dry figure comes from the same mixture as its row's wet ones, with only the steam taken out.
 11. Asking for dry figures changes no other number or note, and without `--dry` nothing changes.
 12. I never get a flame from a table that lacks the main product of an element that I supplied.
+13. No column or note names a product with an element that I didn't supply.
 
 ## Other rules that a user would notice
 - The inlets' enthalpies come from the same table as the products'. One row is enough for a fuel
@@ -75,4 +75,5 @@ With `--dry`:
 - If the table spells steam in several ways, as `H2O` and `HOH`, all of them are taken out. A gas
   with other counts, such as `(H2O)2`, is part of the dry gas.
 - A gas that's under 0.001% in every row is still named in that note, even if it has a dry column.
-- The dry columns and their note are there even if no row has figures.
+- The dry columns of gases that can form, and their note, are there even if no row has figures.
+- A name is checked even if its gas can't form, so `--fuel H2 --dry CO2,CO2` is refused.

@@ -106,10 +106,12 @@ gas. With `--exit-temp`, the gas is the exhaust's, and otherwise it's the flame'
 equilibrium has.**
 
 A name that's empty, is given twice, is steam, or isn't in the table with the role `gas` is refused,
-with exit code 2. A gas with an element that wasn't supplied reads 0. Where the dry gas is under a
-millionth of the wet gas, the figures are `?`, which doesn't change the exit code. A row with no wet
-figures has no dry ones. With `--csv`, the columns come last, are named like `O2_dry` and hold mole
-fractions, and a `?` is blank.
+with exit code 2. Where the dry gas is under a millionth of the wet gas, the figures are `?`, which
+doesn't change the exit code. A row with no wet figures has no dry ones. With `--csv`, the columns
+come last, are named like `O2_dry` and hold mole fractions, and a `?` is blank.
+
+A gas with an element that wasn't supplied gets no column, and isn't refused, so one list serves every
+fuel. `--fuel H2 --dry O2,CO2` adds just O2. If no column is left, the output is as without `--dry`.
 
 ## The table
 It's a CSV file with a row for each species and temperature, and each species' temperatures rise.
@@ -185,9 +187,10 @@ finishes, or never crashes.
   that value. **Only that total is proved, and not any one of the three.** The proof covers heating
   values of at least 1 kJ, and energies up to 100 GJ, per mole of fuel.
 - The names for `--dry` are accepted just if each is a gas in the table, isn't steam and is given
-  once. Steam is every gas with the atoms of H2O, and nothing else.
+  once. Steam is every gas with the atoms of H2O, and nothing else. Just the names that are possible
+  products are kept, in their order.
 - A mixture has dry figures just if at least a millionth of its gas isn't steam. Each is then the
-  named gas's share of that dry gas, from 0 to 100%, or 0 for a gas that isn't a possible product.
+  named gas's share of that dry gas, from 0 to 100%.
 
 **Checked on every run.** A flame or an exhaust that fails one of these checks isn't given. It's
 proved that every row's flame and exhaust pass them, for that row's feed and the burner's pressure.
@@ -210,6 +213,7 @@ src/laws.stet states the checks apart from the solver, but both use the same int
 - A furnace's heating value, what its feed burns to, each of its three percents, and that they're
   given whenever they can be.
 - That a row's dry figures come from its own mixture, and that asking for them changes nothing else.
+- That no column or note names a gas that can't form.
 - The exit codes and all of the printing, including the wet percents and the notes on soot.
 
 The tests use flames that can be worked out by hand, well-known flame temperatures, a separate

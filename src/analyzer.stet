@@ -2,6 +2,7 @@
 part proofs/analyzer
 
 import ./flame { Amount, Flame }
+import ./products
 import ./species { Species }
 
 const least_dry_share = 1e-6  // of the wet gas
@@ -15,12 +16,16 @@ pub data BadGas { message: Text }
 
 fn refuse(message: Str) -> never { fail BadGas { message } }
 
-// `list` names the gases that it reads, as in "O2, CO2".
-pub fn Analyzer.new(known: [Species], list: Str) -> Analyzer {
+// `list` names the gases that it reads, as in "O2, CO2". It leaves out any that can't form from the
+// elements in `supply`, so that one list serves every fuel.
+pub fn Analyzer.new(known: [Species], list: Str, supply: Map<Text, F64>) -> Analyzer {
   spec names = read_names(list)
   claim succeeds
     == (names.all_distinct(name => name) and every name in names { is_dry_gas(known, name) })
-  claim if succeeds { result.gases == names }
+  claim if succeeds {
+    result.gases == names.filter(name => can_form(known, name, supply))
+  }
+
   claim if succeeds {
     every name: Text { result.steam.has(name) == names_steam(known, name) }
   }
@@ -37,7 +42,8 @@ pub fn Analyzer.new(known: [Species], list: Str) -> Analyzer {
     if gases[..index].has(name) { refuse("{name} is given twice") }
   }
 
-  Analyzer { gases, steam }
+  possible = products.possible(known, supply)
+  Analyzer { gases: gases.filter(name => possible.any(one => one.name == name)), steam }
 }
 
 fn read_names(list: Str) -> List<Text> { list.split(',').map(name => "{name.trim()}") }
@@ -49,17 +55,14 @@ fn is_steam(one: Species) -> Bool {
 }
 
 // Returns each of its gases' share of the dry gas, by mole, or none if there's too little dry gas.
-// A gas that was left out of the exhaust reads 0.
+// The exhaust has to come from the elements that the analyzer was given.
 pub fn Analyzer.fractions(self, exhaust: Flame) -> List<F64>? {
   spec dry_total = exhaust.gases.filter(gas => not @steam.has(gas.name)).sum(gas => gas.moles)
   claim (result is not none) == (dry_total / exhaust.gases.sum(gas => gas.moles) >= 1e-6)
   claim if result is some(shares) {
     shares.size == @gases.size and every i, name in @gases {
-      if exhaust.gases.first_where(gas => gas.name == name) is some(gas) {
-        identical(shares[i], gas.moles / dry_total)
-      } else {
-        shares[i] == 0.0
-      }
+      exhaust.gases.first_where(gas => gas.name == name) is some(gas)
+        and identical(shares[i], gas.moles / dry_total)
     }
   }
 
@@ -72,10 +75,10 @@ pub fn Analyzer.fractions(self, exhaust: Flame) -> List<F64>? {
   dry_moles = exhaust.gases.filter(gas => not @steam.has(gas.name)).sum(gas => gas.moles)
   if not (dry_moles / exhaust.gas_moles() >= least_dry_share) { return none }
   proof shares_are_within_one(exhaust.gases, @steam)
-  @gases.map(name => if exhaust.gases.first_where(gas => gas.name == name) is some(gas) {
+  @gases.map(name => {
+    gas = exhaust.gases.first_where(gas => gas.name == name)
+      else panic("an exhaust lists every gas that can form")
     gas.moles / dry_moles
-  } else {
-    0.0
   })
 }
 
@@ -97,4 +100,10 @@ spec fn is_dry_gas(known: [Species], name: Text) -> Bool {
   not name.is_empty()
     and (any one in known { one.name == name and one.role == :gas })
     and not names_steam(known, name)
+}
+
+spec fn can_form(known: [Species], name: Text, supply: Map<Text, F64>) -> Bool {
+  any one in known {
+    one.name == name and one.role != :inlet and products.is_made_of(one, supply)
+  }
 }

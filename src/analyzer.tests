@@ -11,14 +11,18 @@ fn known() -> List<Species> {
   )
 }
 
-fn refusal(list: Str) -> Text {
-  _ = Analyzer(known(), list) catch BadGas(e) { return e.message }
+// The supplied elements are separated by spaces.
+fn analyzer_of(list: Str, elements: Str = "C H N O") -> Analyzer {
+  Analyzer(known(), list, Map.of_pairs(elements.words().map(symbol => ("{symbol}", 1.0))))
+}
+
+fn refusal(list: Str, elements: Str = "C H N O") -> Text {
+  _ = analyzer_of(list, elements) catch BadGas(e) { return e.message }
   "accepted"
 }
 
 test "the gases keep their order, and spaces around a name are ignored" {
-  expect Analyzer(known(), each("CO2(g),O2,N2", " CO2(g) ,  O2,N2 ")).gases
-    == ["CO2(g)", "O2", "N2"]
+  expect analyzer_of(each("CO2(g),O2,N2", " CO2(g) ,  O2,N2 ")).gases == ["CO2(g)", "O2", "N2"]
 }
 
 test "a name has to be a gas, spelled as in the table" {
@@ -42,9 +46,16 @@ test "a name can't be empty" {
     == "a name is empty: expected gases such as O2,CO2"
 }
 
+test "a gas that can't form is left out, but its name is still checked" {
+  expect analyzer_of("OH,CO2(g),N2,CH2O,O2", "H O").gases == ["OH", "O2"]
+  expect refusal("N2,O2,N2", "O") == "N2 is given twice"
+  expect refusal("HOH", "O") == "HOH is steam, which dry figures leave out"
+  expect refusal("C(s)", "O") == "C(s) isn't in the table with the role gas"
+}
+
 fn reading(list: Str, gases: [(Str, F64)], soot_moles: F64 = 0.0) -> List<F64>? {
   amounts = gases.map(((name, moles)) => Amount { name, moles })
-  Analyzer(known(), list).fractions(Flame { kelvin: 300.0, gases: amounts, soot_moles })
+  analyzer_of(list).fractions(Flame { kelvin: 300.0, gases: amounts, soot_moles })
 }
 
 test "every spelling of steam is taken out, and no other gas" {
@@ -62,10 +73,6 @@ test "every spelling of steam is taken out, and no other gas" {
 
 test "soot isn't part of the dry gas" {
   expect reading("O2", [("N2", 3.0), ("O2", 1.0)], soot_moles: each(0.0, 4.0, 1e9)) == [0.25]
-}
-
-test "a gas that was left out of the exhaust reads 0" {
-  expect reading("CO2(g),O2", [("O2", 1.0), ("HOH", 1.0)]) == [0.0, 1.0]
 }
 
 test "there are figures down to a millionth of the wet gas" {

@@ -90,16 +90,21 @@ fn set_up(known: [Species], options: Options) -> Burner {
   setup
 }
 
-fn set_up_analyzer(known: [Species], options: Options) -> Analyzer? {
+// Returns none if there's no dry column to show.
+fn set_up_analyzer(known: [Species], setup: Burner, options: Options) -> Analyzer? {
   gases = try options.dry
-  Analyzer(known, gases) catch e { fail Failure.bad_input("--dry: {e.message}") }
+  reader = Analyzer(known, gases, setup.feed(1.0).atoms) catch e {
+    fail Failure.bad_input("--dry: {e.message}")
+  }
+
+  if reader.gases.is_empty() { none } else { reader }
 }
 
 // Returns whether every air ratio had a flame and an exhaust.
 fn run(options: Options) -> Bool {
   known = read_table(options.properties)
   setup = set_up(known, options)
-  reader = set_up_analyzer(known, options)
+  reader = set_up_analyzer(known, setup, options)
   runs = sweep.ratios(options.first, options.last, options.step)
     .map(ratio => sweep.run(known, setup, ratio))
   results = report.Results {

@@ -671,14 +671,13 @@ test "a bad list of dry gases is refused" with scenarios {
   })
 }
 
-test "a gas whose elements weren't supplied reads 0, and is left out of all else" with scenarios {
-  command = "table --fuel H2 --from 2 --dry CO2"
+test "a gas whose elements weren't supplied changes nothing, even if no row has figures"
+    with scenarios {
+  inlets = each("--from 2", "--air O2 --pressure 50 --from 1 --to 1")
+  command = "table --fuel H2 {inlets}{each("", " --csv")}"
   with_tool(() => {
-    printed = run_command(command).stdout
-    expect printed.lines()[2].ends_with(" 0.0000") and printed.count("CO2") == 1
-
-    as_csv = run_command("{command} --csv").stdout
-    expect csv_cell(as_csv, "CO2_dry") == "0.000000e+00" and as_csv.count("CO2") == 1
+    expect run_command("{command} --dry CO2") == run_command(command)
+    expect run_command("{command} --dry O2,CO2") == run_command("{command} --dry O2")
   })
 }
 
@@ -692,9 +691,9 @@ test "with methane, 3% O2 is 15% excess air when dry, and 18% when wet" with sce
   })
 }
 
-// The command with --dry prints what it does without, but for columns at the end and one note.
-fn expect_only_additions(command: Str, names: [Text]) {
-  with_dry = "{command} --dry {names.join(",")}"
+// The command with --dry prints what it does without, but for these columns at the end and one
+// note.
+fn expect_only_additions(command: Str, with_dry: Str, names: [Text]) {
   (before, after) = (run_command("{command} --csv"), run_command("{with_dry} --csv"))
   expect (after.exit_code, after.stderr) == (before.exit_code, before.stderr)
   expect csv.rows(after.stdout, ',').map(cells => copy cells[..cells.size - names.size])
@@ -702,6 +701,10 @@ fn expect_only_additions(command: Str, names: [Text]) {
 
   (plain, dried) = (run_command(command), run_command(with_dry))
   expect (dried.exit_code, dried.stderr) == (plain.exit_code, plain.stderr)
+  if names.is_empty() {
+    expect (dried, after) == (plain, before)
+    return
+  }
 
   var lines = plain.stdout.lines().map(line => line.words().map(word => "{word}"))
   lines[0].extend(names)
@@ -727,11 +730,15 @@ fn expect_only_additions(command: Str, names: [Text]) {
   expect printed == lines
 }
 
-fn expect_dry_figures(command: Str, names: [Text]) {
-  rows = csv_rows(run_command("{command} --dry {names.join(",")} --csv").stdout)
+fn expect_dry_figures(command: Str, asked: [Text]) {
+  with_dry = "{command} --dry {asked.join(",")}"
+  rows = csv_rows(run_command("{with_dry} --csv").stdout)
   expect not rows.is_empty()
+
+  // In CSV, just the gases that can form have a wet column.
+  names = asked.filter(name => rows[0].has(name))
   for row in rows { audit.expect_dried(row, names) }
-  expect_only_additions(command, names)
+  expect_only_additions(command, with_dry, names)
 }
 
 type DryGas = Int where 0 <= it <= 5

@@ -141,6 +141,10 @@ test "a furnace's limit that couldn't be narrowed speaks of exhausts" {
     .ends_with(" 0.1 and 2, where some exhausts are unknown.")
 }
 
+fn analyzer_of(list: Str) -> Analyzer {
+  Analyzer(samples.all(), list, samples.burner_of("H2").feed(1.0).atoms)
+}
+
 // The first row's exhaust is half steam, the second's is all steam, and the third has none.
 fn dry_results() -> Results {
   outcomes = [0.5, 0.0].map(dry_moles => {
@@ -154,7 +158,7 @@ fn dry_results() -> Results {
 
   Results {
     ..results_of(outcomes + [Outcome.unsolved(:too_little("N"))]),
-    analyzer: Analyzer(samples.all(), "NO,N2"),
+    analyzer: analyzer_of("NO,N2"),
   }
 }
 
@@ -182,7 +186,7 @@ test "dry figures come last, in the rows that have enough dry gas" {
 }
 
 test "a row whose flame is unknown has its dry figures before the reason" {
-  results = Results { ..furnace_results(), analyzer: Analyzer(samples.all(), "N2") }
+  results = Results { ..furnace_results(), analyzer: analyzer_of("N2") }
   expect text(results)
     .lines()[3]
     .ends_with("  100.000  100.0000  the search found no mixture that passes the checks")

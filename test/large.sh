@@ -48,7 +48,7 @@ awk 'BEGIN {
 awk -F, 'NF != 2020 { bad = 1 } END { exit bad || NR != 20 }' wide.csv
 
 # With every gas but steam read dry, the earlier columns are the same, and each dry figure is its wet
-# one over the share that isn't steam.
+# one over the share that isn't steam. Argon can't form, so it has no column.
 gases=$(awk -F, '$2 == "gas" && $1 != "H2O" && !seen[$1]++ { print $1 }' large.csv | paste -sd, -)
 "$PROGRAM" large.csv --fuel CH4 --dry "$gases" --csv > dry.csv 2> dry_notes
 cut -d, -f1-2020 dry.csv | cmp - wide.csv
@@ -59,11 +59,12 @@ awk -F, '
     total = 0
     for (i = 2021; i <= NF; i++) {
       gas = substr(name[i], 1, length(name[i]) - 4)
-      expected = (gas in at) ? $at[gas] / (1 - $at["H2O"]) : 0
+      if (!(gas in at)) { print gas; bad = 1; continue }
+      expected = $at[gas] / (1 - $at["H2O"])
       if ($i < expected * 0.999998 - 1e-300 || $i > expected * 1.000002 + 1e-300) { print $1, gas; bad = 1 }
       total += $i
     }
     if (total < 0.999999 || total > 1.000001) { print $1, total; bad = 1 }
   }
-  END { exit bad || NR != 20 }
+  END { exit bad || NR != 20 || NF != 4033 }
 ' dry.csv
