@@ -3,7 +3,7 @@
 ## Open questions about the spec
 - Does rule 13 reach the fixed wording? With no carbon, there's still a Soot column of `-` and the note
   "Soot isn't stable", as the owner's own cases for hydrogen have them. With no hydrogen, the note on
-  `%dry` likewise still mentions steam. For now the rule goes for the names in the table, and those stay.
+  `%dry` likewise still mentions steam. For now that wording stays, and the rule goes for formulas.
 
 ## Rules that must always hold
 1. My formulas are counted exactly, however their parentheses nest, or else they're refused.
@@ -50,8 +50,8 @@
 - A table is refused if a species' enthalpy or entropy falls as it warms, or if a product's two rise
   out of step by more than a factor of 2 and 500 J/mol, over one step or a run of 2, 4, 8 and so on.
   That usually means the wrong units. An inlet's units can't be checked.
-- If several of a table's rows are wrong in these or other ways, only the first is named. So a table
-  with its enthalpies in joules may be refused as out of step before it reaches steam or CO2.
+- Those checks and the one on steam's and CO2's enthalpies go line by line, and stop at the first
+  fault. So a table with its enthalpies in joules may be refused as out of step before it reaches CO2.
 - If the table's products can't hold the atoms, as with a rich flame and no CO or H2, the row says so.
 - If an element's amount is too small for a float, under about 1e-323 mol, the row says so.
 - With more than about 1e50 mol of air for a mole of fuel, the search may fail, and the row says so.

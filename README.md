@@ -203,9 +203,10 @@ src/laws.stet states the checks apart from the solver, but both use the same int
 
 **Only tested:**
 - Reading the input: that good formulas, tables and blends are accepted, that every line of the table
-  is read with its role and numbers, the other checks on its units, splitting a blend or `--dry` into names,
-  and that each option reaches the right place. Refusing a repeated option or a blend with a number
-  left out, and which missing main product or bad line is named.
+  is read with its role and numbers, the check that enthalpy and entropy rise together, splitting a
+  blend or `--dry` into names, and that each option reaches the right place.
+- Refusing a repeated option or a blend with a number left out, and which missing main product or bad
+  line is named.
 - The interpolated properties, and how much air a ratio stands for.
 - That the search finds an answer, and that the textbook conditions make it the lowest. That a row
   with no flame gets the right kind of reason, such as out of range, or no room for its atoms.
