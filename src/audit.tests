@@ -64,7 +64,7 @@ fn look_up(part: Portion) -> (F64, F64) {
 
 fn enthalpy(mixture: [Portion]) -> F64 { mixture.sum(part => part.moles * look_up(part).0) }
 
-// A row of CSV, by column.
+// A printed row, by column. The checks here take rows of CSV.
 pub type Printed = Map<Text, Text>
 
 fn exhaust_kelvin(row: Printed) -> F64 { number(row.get("exit_K") else row["T_K"]) }

@@ -3,6 +3,7 @@ import csv
 import tasks
 import server/scenarios { CommandResult, run_command, start_command, write_file }
 import ./audit { Molecule, Printed, number }
+import ./end_to_end/printed { csv_rows, grid_rows, words_by_line }
 import ./samples
 
 // Runs a test's commands on a machine where the sample table is in the file "table", and the same
@@ -41,11 +42,8 @@ test "a range of air supplies" with scenarios {
 
 // Returns the flame temperature that's printed for methane with just enough air.
 fn kelvin_with(options: Str) -> F64 {
-  row = run_command("table --fuel CH4 --from 1 --to 1 {options}").stdout
-    .lines()[2]
-    .words()
-    .map(word => "{word}")
-  row[2].to_float() else panic("there's no flame")
+  result = run_command("table --fuel CH4 --from 1 --to 1 {options}")
+  number(grid_rows(result.stdout)[0]["Flame K"])
 }
 
 // These come from a separate program, which used Gordon and McBride's method on the polynomials
@@ -73,7 +71,7 @@ test "the exit code is 1 if only a later row has no flame" with scenarios {
   with_tool(() => {
     result =
       run_command("table --fuel H2 --air O2 --pressure 50 --from 0.25 --to 1 --step 0.75 --csv")
-    expect (result.exit_code, csv_cell(result.stdout, "status")) == (1, "ok")
+    expect (result.exit_code, csv_rows(result.stdout)[0]["status"]) == (1, "ok")
   })
 }
 
@@ -117,7 +115,7 @@ test "soot that's only an inlet isn't considered as a product" with scenarios {
   with_tool(() => {
     write_file("coke", samples.table_bytes.utf8_lossy().replace("C(s),soot", "C(s),inlet"))
     result = run_command("coke --fuel 'C(s)' --from 1 --to 1 --csv")
-    expect (result.exit_code, csv_cell(result.stdout, "soot_mol")) == (0, "")
+    expect (result.exit_code, csv_rows(result.stdout)[0]["soot_mol"]) == (0, "")
   })
 }
 
@@ -134,13 +132,6 @@ test "both ends of a sooty band are noted" with scenarios {
   })
 }
 
-// Returns one cell of the first row below the header.
-fn csv_cell(output: Str, column: Str) -> Text {
-  [header, row, ..] = output.lines() else panic("there's no row")
-  at = header.split(',').list().find(column) else panic("there's no {column}")
-  "{row.split(',').list()[at]}"
-}
-
 test "soot is unknown, and not 0, if either inlet has carbon and the table has no soot"
     with scenarios {
   note = "Soot wasn't considered, since the table has none.\n"
@@ -148,15 +139,16 @@ test "soot is unknown, and not 0, if either inlet has carbon and the table has n
     for inlets in ["--fuel CH4", "--fuel H2 --air O2,CO2"] {
       command = "no-soot {inlets} --to 0.2"
       printed = run_command(command).stdout
-      expect printed.lines()[2].words().get(3) == "?" and printed.contains("\n\n{note}")
+      expect grid_rows(printed)[0]["Soot mol"] == "?" and printed.contains("\n\n{note}")
 
       result = run_command("{command} --csv")
-      expect (csv_cell(result.stdout, "status"), csv_cell(result.stdout, "soot_mol")) == ("ok", "")
+      row = csv_rows(result.stdout)[0]
+      expect (row["status"], row["soot_mol"]) == ("ok", "")
       expect (result.exit_code, result.stderr) == (0, note)
     }
 
     carbon_free = run_command("no-soot --fuel H2 --air O2:1,CO2:0 --to 0.2 --csv")
-    expect csv_cell(carbon_free.stdout, "soot_mol") == "0.000000e+00"
+    expect csv_rows(carbon_free.stdout)[0]["soot_mol"] == "0.000000e+00"
   })
 }
 
@@ -181,8 +173,9 @@ test "CSV has a cell in every column, and its notes go to standard error" with s
 test "CSV has a gas even if there's too little of it for the first row" with scenarios {
   with_tool(() => {
     result = run_command("table --fuel CH4 --air O2:1,Ar:1e-320 --from 0.000001 --step 1 --csv")
-    expect csv_cell(result.stdout, "status") == "the amount of Ar is too small to compute with"
-    expect csv_cell(result.stdout, "Ar") == "" and result.exit_code == 1
+    row = csv_rows(result.stdout)[0]
+    expect row["status"] == "the amount of Ar is too small to compute with"
+    expect row["Ar"] == "" and result.exit_code == 1
   })
 }
 
@@ -223,42 +216,44 @@ fn blend_text(parts: [(Molecule, Int)]) -> Text {
   parts.map(((molecule, count)) => "{molecule.formula}:{count}").join(",")
 }
 
-fn csv_rows(output: Str) -> List<Printed> {
-  lines = csv.rows(output, ',')
-  lines[1..].map(cells => Map.of_pairs(List.filled_by(cells.size, i => (lines[0][i], cells[i]))))
-}
+// Each has its heading in the table for people, its name in CSV, and how far rounding parts them.
+const flame_columns: List<(Text, Text, F64)> = [
+  ("Air ratio", "air_ratio", 0.0),
+  ("Air mol", "air_mol", 0.0006),
+  ("Flame K", "T_K", 0.051),
+]
+
+const furnace_columns: List<(Text, Text, F64)> = [
+  ("Heat kJ/mol", "heat_kJ", 0.051),
+  ("Heat %LHV", "heat_pct", 0.0056),
+  ("Flue %LHV", "flue_pct", 0.0056),
+  ("Unburnt %LHV", "unburnt_pct", 0.0056),
+]
 
 // The table for people has the same numbers as the CSV, and leaves out only gases that are traces.
-fn expect_same_numbers(printed: Str, rows: [Printed]) {
-  lines = printed.lines().map(line => line.words().map(word => "{word}"))
-  for index, row in rows {
-    cells = lines[index + 2]
-    expect number(cells[0]) == number(row["air_ratio"])
-    expect number(cells[1]).is_near(number(row["air_mol"]), 0.0006)
-    expect number(cells[2]).is_near(number(row["T_K"]), 0.051)
-    var soot = 3
-    if row.has("exit_K") {
-      expect number(cells[3]).is_near(number(row["heat_kJ"]), 0.051)
-      for at, column in ["heat_pct", "flue_pct", "unburnt_pct"] {
-        expect number(cells[4 + at]).is_near(number(row[column]), 0.0056)
-      }
+fn expect_same_numbers(grid: [Printed], rows: [Printed]) {
+  names = rows[0].keys()
+  last_total = names.find("gas_mol") else panic("the gases follow gas_mol")
+  gases = names[last_total + 1..].filter(gas => rows.any(row => number(row[gas]) >= 1e-5))
+  columns = if names.has("exit_K") { flame_columns + furnace_columns } else { flame_columns }
+  headings = columns.map(column => column.0) + ["Soot mol"] + gases.map(gas => "{gas} %")
+  expect grid.size == rows.size
 
-      soot = 7
+  for index, row in rows {
+    cells = grid[index]
+    expect cells.keys() == headings
+    for (heading, name, tolerance) in columns {
+      expect number(cells[heading]).is_near(number(row[name]), tolerance)
     }
 
-    match cells[soot] {
+    match cells["Soot mol"] {
       "-" => expect number(row["soot_mol"]) == 0.0
       "<0.0001" => expect 0.0 < number(row["soot_mol"]) <= 0.0001
-      else => expect number(cells[soot]).is_near(number(row["soot_mol"]), 0.000051)
+      else => expect number(cells["Soot mol"]).is_near(number(row["soot_mol"]), 0.000051)
     }
 
-    first_gas = if row.has("exit_K") { 11 } else { 6 }
-    for gas in row.keys()[first_gas..] {
-      column = lines[0].find(gas)
-      expect (column is not none) == rows.any(other => number(other[gas]) >= 1e-5)
-      if column is some(at) {
-        expect number(cells[at]).is_near(100.0 * number(row[gas]), 0.00051)
-      }
+    for gas in gases {
+      expect number(cells["{gas} %"]).is_near(100.0 * number(row[gas]), 0.00051)
     }
   }
 }
@@ -327,7 +322,7 @@ fn expect_lawful_rows(
       audit.expect_lawful(row, one_mole, audit.portions(air, air_moles, air_kelvin), F64(bar))
     }
 
-    expect_same_numbers(run_command(command).stdout, rows)
+    expect_same_numbers(grid_rows(run_command(command).stdout), rows)
     if exit is some(kelvin) {
       expect rows.all(row => number(row["exit_K"]) == F64(kelvin))
       flames = csv_rows(run_command("{burner_only} --csv").stdout)
@@ -551,10 +546,10 @@ test "a species that's only in the air isn't needed at 298.15 K" with scenarios 
   rest = "--fuel-temp 300 --air-temp 300 --from 2 --exit-temp 450 --csv"
   with_tool(() => {
     misty = run_on(rows, "--fuel CH4 --air 'O2:1,N2:4,H2O(l):1' {rest}")
-    expect csv_cell(misty.stdout, "unburnt_pct") == "0.000" and misty.stderr.contains(" 802.6 ")
+    expect csv_rows(misty.stdout)[0]["unburnt_pct"] == "0.000" and misty.stderr.contains(" 802.6 ")
 
     wet = run_on(rows, "--fuel 'CH4,H2O(l)' {rest}")
-    expect (wet.exit_code, csv_cell(wet.stdout, "unburnt_pct")) == (0, "")
+    expect (wet.exit_code, csv_rows(wet.stdout)[0]["unburnt_pct"]) == (0, "")
     expect wet.stderr.ends_with(" K. The table lacks H2O(l) at 298.15 K.\n")
   })
 }
@@ -706,10 +701,10 @@ fn expect_only_additions(command: Str, with_dry: Str, names: [Text]) {
     return
   }
 
-  var lines = plain.stdout.lines().map(line => line.words().map(word => "{word}"))
+  var lines = words_by_line(plain.stdout)
   lines[0].extend(names)
   lines[1].append(names.map(_ => "%dry"))
-  printed = dried.stdout.lines().map(line => line.words().map(word => "{word}"))
+  printed = words_by_line(dried.stdout)
   for index, row in csv_rows(after.stdout) {
     if row["gas_mol"].is_empty() { continue }
     at = lines[0].size - names.size
