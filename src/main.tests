@@ -4,11 +4,12 @@ import tasks
 import server/scenarios { CommandResult, run_command, start_command, write_file }
 import ./audit { Molecule, Printed, number }
 import ./end_to_end/printed { csv_rows, grid_rows, words_by_line }
+import ./end_to_end/tables { coarse_table, with_numbers, with_steam_raised, with_tagged_steam }
 import ./samples
 
 // Runs a test's commands on a machine where the sample table is in the file "table", and the same
 // without its soot is in "no-soot".
-fn with_tool(scene: fn()) {
+pub fn with_tool(scene: fn()) {
   scenarios.run(main, autostart: false, () => {
     write_file("table", samples.table_bytes)
     rows = samples.table_bytes.utf8_lossy().lines().map(line => "{line}")
@@ -17,7 +18,12 @@ fn with_tool(scene: fn()) {
   })
 }
 
-fn refused(message: Str) -> CommandResult {
+pub fn run_on(properties: [u8], options: Str) -> CommandResult {
+  write_file("given", properties)
+  run_command("given {options}")
+}
+
+pub fn refused(message: Str) -> CommandResult {
   CommandResult { exit_code: 2, stderr: "flame: {message}\n" }
 }
 
@@ -362,201 +368,7 @@ test "a range with more rows than could be held is refused" with scenarios {
   })
 }
 
-// ## Furnaces
-
-const coarse_table: [u8] = embed "../test/coarse.csv"
-
-fn run_on(properties: [u8], options: Str) -> CommandResult {
-  write_file("given", properties)
-  run_command("given {options}")
-}
-
-test "excess air takes heat from a furnace" with scenarios {
-  options = "--fuel CH4 --from 1.1 --to 1.5 --step 0.2 --exit-temp 450"
-  stdout = """
-      Air     Air   Flame    Heat   Heat  Flue  Unburnt  Soot      N2     O2    CO2     H2O
-    ratio     mol       K  kJ/mol   %LHV  %LHV     %LHV   mol       %      %      %       %
-      1.1  10.476  2143.5   747.5  93.14  6.86     0.00     -  72.116  1.743  8.714  17.427
-      1.3  12.381  1947.2   738.9  92.07  7.93     0.00     -  73.096  4.484  7.473  14.947
-      1.5  14.286  1777.1   730.3  91.00  9.00     0.00     -  73.832  6.542  6.542  13.084
-
-    Soot isn't stable in any of these exhausts.
-    The exhaust leaves at 450.0 K. The fuel's lower heating value (LHV) is 802.6 kJ/mol.
-    Air and soot are per mole of fuel. Gases are percent of the wet gas, by mole.
-    Under 0.001% in every row: CO, H2, OH, NO, CH4.
-
-    """
-  with_tool(() => {
-    expect run_on(coarse_table, options) == CommandResult { stdout }
-  })
-}
-
-test "a furnace with preheated air, rich and lean" with scenarios {
-  options = "--fuel CH4:9,N2:1 --air-temp 750 --from 0.8 --to 1.2 --step 0.4 --exit-temp 1400"
-  stdout = """
-      Air     Air   Flame    Heat   Heat   Flue  Unburnt  Soot      N2     O2    CO2     H2O     CO     H2     OH     NO
-    ratio     mol       K  kJ/mol   %LHV   %LHV     %LHV   mol       %      %      %       %      %      %      %      %
-      0.8   6.857  2338.8   318.2  44.06  42.99    26.01     -  67.142  0.000  6.882  17.214  4.071  4.691  0.000  0.000
-      1.2  10.286  2283.7   434.1  60.10  59.45     0.05     -  72.872  3.176  7.975  15.948  0.000  0.000  0.003  0.027
-
-    Soot isn't stable in any of these exhausts.
-    The exhaust leaves at 1400.0 K. The fuel's lower heating value (LHV) is 722.3 kJ/mol.
-    Air and soot are per mole of fuel. Gases are percent of the wet gas, by mole.
-    Under 0.001% in every row: CH4.
-
-    """
-  with_tool(() => {
-    expect run_on(coarse_table, options) == CommandResult { stdout }
-  })
-}
-
-test "a sooty exhaust that has to be heated" with scenarios {
-  options = "--fuel CH4 --to 0.4 --step 0.2 --exit-temp 1300"
-  stdout = """
-      Air    Air   Flame    Heat    Heat   Flue  Unburnt    Soot      N2    CO2    H2O      CO      H2    CH4
-    ratio    mol       K  kJ/mol    %LHV   %LHV     %LHV     mol       %      %      %       %       %      %
-      0.2  1.905   909.5  -121.7  -15.16  17.02    98.14  0.1969  35.049  0.018  0.079  18.519  46.165  0.170
-      0.4  3.810  1268.2    -6.8   -0.85  24.14    76.71       -  50.079  2.390  7.594  14.250  25.686  0.000
-
-    As the air is cut, soot becomes stable at an air ratio of 0.2496 and 1300.0 K.
-    The exhaust leaves at 1300.0 K. The fuel's lower heating value (LHV) is 802.6 kJ/mol.
-    Air and soot are per mole of fuel. Gases are percent of the wet gas, by mole.
-    Under 0.001% in every row: O2, OH, NO.
-
-    """
-  with_tool(() => {
-    expect run_on(coarse_table, options) == CommandResult { stdout }
-  })
-}
-
-test "a furnace whose flame is too hot for the table" with scenarios {
-  options = "--fuel CH4 --air O2 --from 1 --to 1 --exit-temp 2600"
-  stdout = """
-      Air    Air  Flame    Heat   Heat   Flue  Unburnt  Soot     O2     CO2     H2O     CO     H2     OH
-    ratio    mol      K  kJ/mol   %LHV   %LHV     %LHV   mol      %       %       %      %      %      %
-      1.0  2.000      ?   361.4  45.03  42.08    12.89     -  4.115  24.147  58.350  7.242  2.708  3.438  out of range: above 2600 K, where the table ends for O2
-
-    Soot isn't stable in any of these exhausts.
-    The exhaust leaves at 2600.0 K. The fuel's lower heating value (LHV) is 802.6 kJ/mol.
-    Air and soot are per mole of fuel. Gases are percent of the wet gas, by mole.
-    Under 0.001% in every row: CH4.
-
-    """
-  with_tool(() => {
-    expect run_on(coarse_table, options) == CommandResult { exit_code: 1, stdout }
-  })
-}
-
-test "a furnace as CSV" with scenarios {
-  options = "--fuel H2 --from 1.1 --to 2.1 --step 1 --exit-temp 1000 --csv"
-  rows = """
-    species,role,T_K,H_kJ_mol,S_J_mol_K
-    N2,gas,298.15,0.001,191.512
-    N2,gas,600,8.906,212.105
-    N2,gas,1000,21.470,228.089
-    N2,gas,1400,34.941,239.404
-    N2,gas,2000,56.132,251.985
-    O2,gas,298.15,0.000,205.148
-    O2,gas,600,9.245,226.455
-    O2,gas,1000,22.707,243.586
-    O2,gas,1400,36.959,255.561
-    O2,gas,2000,59.205,268.770
-    H2O,gas,298.15,-241.825,188.828
-    H2O,gas,600,-231.324,213.045
-    H2O,gas,1000,-215.822,232.735
-    H2O,gas,1400,-198.288,247.438
-    H2O,gas,2000,-168.788,264.916
-    H2,inlet,298.15,0,
-    """
-  stderr = """
-    Soot isn't stable in any of these exhausts.
-    The exhaust leaves at 1000.0 K. The fuel's lower heating value (LHV) is 241.8 kJ/mol.
-
-    """
-  stdout = """
-    air_ratio,air_mol,status,T_K,exit_K,heat_kJ,heat_pct,flue_pct,unburnt_pct,soot_mol,gas_mol,N2,O2,H2O
-    1.1,2.619048e+00,"out of range: above 2000 K, where the table ends for N2",,1000.000,170.266,70.409,29.591,0.000,0.000000e+00,3.119048e+00,6.633588e-01,1.603053e-02,3.206107e-01
-    2.1,5.000000e+00,ok,1591.076,1000.000,118.531,49.015,50.985,0.000,0.000000e+00,5.500000e+00,7.181818e-01,1.000000e-01,1.818182e-01
-
-    """
-  with_tool(() => {
-    expect run_on(rows, options) == CommandResult { exit_code: 1, stdout, stderr }
-  })
-}
-
-test "there are no percents if a product's rows miss 298.15 K" with scenarios {
-  options = "--fuel CH4 --from 1.3 --to 1.3 --exit-temp 1200"
-  rows = coarse_table.utf8_lossy().replace("NO,gas,298.15,91.264,210.744\n", "")
-  stdout = """
-      Air     Air   Flame    Heat  Heat  Flue  Unburnt  Soot      N2     O2    CO2     H2O     NO
-    ratio     mol       K  kJ/mol  %LHV  %LHV     %LHV   mol       %      %      %       %      %
-      1.3  12.381  1947.2   394.5     ?     ?        ?     -  73.092  4.480  7.473  14.946  0.009
-
-    Soot isn't stable in any of these exhausts.
-    The exhaust leaves at 1200.0 K. The table lacks NO at 298.15 K.
-    Air and soot are per mole of fuel. Gases are percent of the wet gas, by mole.
-    Under 0.001% in every row: CO, H2, OH, CH4.
-
-    """
-  with_tool(() => { expect run_on(rows, options) == CommandResult { stdout } })
-}
-
-test "there are no percents if the fuel is too wet to have a heating value" with scenarios {
-  options = "--fuel 'CH4:1,H2O(l):24' --air-temp 1400 --from 3 --to 3 --exit-temp 500"
-  stdout = """
-      Air    Air  Flame    Heat  Heat  Flue  Unburnt  Soot      N2     O2    CO2     H2O
-    ratio    mol      K  kJ/mol  %LHV  %LHV     %LHV   mol       %      %      %       %
-      3.0  1.143  722.4    16.3     ?     ?        ?     -  42.133  7.467  1.867  48.533
-
-    Soot isn't stable in any of these exhausts.
-    The exhaust leaves at 500.0 K. The fuel's lower heating value (LHV) is -10.1 kJ/mol.
-    Air and soot are per mole of fuel. Gases are percent of the wet gas, by mole.
-    Under 0.001% in every row: CO, H2, OH, NO, CH4.
-
-    """
-  with_tool(() => {
-    expect run_on(coarse_table, options) == CommandResult { stdout }
-  })
-}
-
-test "a bad exit temperature is refused" with scenarios {
-  with_tool(() => {
-    for kelvin in ["0", "-450", "warm", "NaN", "inf", "1e999", "''"] {
-      result = run_command("table --fuel CH4 --exit-temp {kelvin}")
-      expect (result.exit_code, result.stdout) == (2, "") and result.stderr.contains("--exit-temp")
-    }
-
-    expect run_on(coarse_table, "--fuel CH4 --exit-temp 2600.01")
-      == refused("the exit temperature is out of range: above 2600 K, where the table ends for N2")
-  })
-}
-
-test "just the possible products limit the exit temperature" with scenarios {
-  rows = coarse_table.utf8_lossy().replace("C(s),soot,298.15,0.000,5.734\n", "")
-  too_cold = "the exit temperature is out of range: below 600 K, where the table starts for C(s)"
-  with_tool(() => {
-    expect run_on(rows, "--fuel H2 --air O2:1,CO2:4 --from 2 --exit-temp 599") == refused(too_cold)
-    expect run_on(rows, "--fuel H2 --air O2:1,CO2:4 --from 2 --exit-temp 600").exit_code == 0
-    expect run_on(rows, "--fuel H2:1,CH4:0 --from 2 --exit-temp 599").exit_code == 0
-  })
-}
-
-test "a species that's only in the air isn't needed at 298.15 K" with scenarios {
-  rows = coarse_table.utf8_lossy().replace("H2O(l),inlet,298.15", "H2O(l),inlet,300")
-  rest = "--fuel-temp 300 --air-temp 300 --from 2 --exit-temp 450 --csv"
-  with_tool(() => {
-    misty = run_on(rows, "--fuel CH4 --air 'O2:1,N2:4,H2O(l):1' {rest}")
-    expect csv_rows(misty.stdout)[0]["unburnt_pct"] == "0.000" and misty.stderr.contains(" 802.6 ")
-
-    wet = run_on(rows, "--fuel 'CH4,H2O(l)' {rest}")
-    expect (wet.exit_code, csv_rows(wet.stdout)[0]["unburnt_pct"]) == (0, "")
-    expect wet.stderr.ends_with(" K. The table lacks H2O(l) at 298.15 K.\n")
-  })
-}
-
 // ## Dry figures
-
-fn with_tagged_steam() -> Text { coarse_table.utf8_lossy().replace("H2O,gas", "H2O(g),gas") }
 
 test "a furnace's exhaust, as an analyzer reads it" with scenarios {
   options = "--fuel CH4 --from 1.1 --to 1.5 --step 0.2 --exit-temp 450 --dry O2,CO2,CO"
@@ -803,26 +615,6 @@ test "a blend is refused if one of its numbers is left out" with scenarios {
     expect run_on(coarse_table, "--fuel CH4,H2:3")
       == refused("fuel: CH4 has no number: give parts for every species, or for none")
   })
-}
-
-// The coarse table, with each row's enthalpy and entropy passed through `change`.
-fn with_numbers(change: fn(Str, F64, F64) -> (F64, F64)) -> Text {
-  var rows = "species,role,T_K,H_kJ_mol,S_J_mol_K\n"
-  for cells in csv.rows(coarse_table.utf8_lossy(), ',')[1..] {
-    (enthalpy, entropy) = change(cells[0], number(cells[3]), cells[4].to_float() else 0.0)
-    rows.add("{cells[..3].join(",")},{enthalpy.to_fixed(3)},{entropy.to_fixed(3)}\n")
-  }
-
-  rows
-}
-
-fn with_steam_raised(kilojoules: F64) -> Text {
-  with_numbers(
-    (name, enthalpy, entropy) => (
-      if name == "H2O" { enthalpy + kilojoules } else { enthalpy },
-      entropy,
-    )
-  )
 }
 
 fn off_scale(line: Str, range: Str) -> CommandResult {
