@@ -1,19 +1,14 @@
 import ./flame { Amount }
-import ./property_table
+import ./samples
 
 // Steam is spelled in three ways, next to gases and inlets that are nearly steam.
 fn known() -> List<Species> {
-  gases =
-    "N2 O2 CO2(g) H2O(g) HOH OH2 OH H2O2 (H2O)2 CH2O".words().map(name => "{name},gas,1000,0,0\n")
-  property_table.parse(
-    "species,role,T_K,H_kJ_mol,S_J_mol_K\n{gases.join("")}"
-      + "C(s),soot,300,0,0\nH2O(l),inlet,300,0,\nC3H8,inlet,300,0,\n"
-  )
+  gases = "N2 O2 CO2(g) H2O(g) HOH OH2 OH H2O2 (H2O)2 CH2O".words().map(name => "{name},gas")
+  samples.table_listing("{gases.join(" ")} C(s),soot H2O(l),inlet C3H8,inlet")
 }
 
-// The supplied elements are separated by spaces.
 fn analyzer_of(list: Str, elements: Str = "C H N O") -> Analyzer {
-  Analyzer(known(), list, Map.of_pairs(elements.words().map(symbol => ("{symbol}", 1.0))))
+  Analyzer(known(), list, samples.elements(elements))
 }
 
 fn refusal(list: Str, elements: Str = "C H N O") -> Text {

@@ -63,9 +63,7 @@ test "with no CO in the table, CO2 splits into a trace of soot" {
 
 // Methane's exhaust with only the rows of CO from `low` to `high` K.
 fn with_short_rows(low: F64, high: F64) -> List<Species> {
-  var known = samples.only("CO CO2 H2O O2 N2")
-  known[0].rows = known[0].rows.filter(row => low <= row.kelvin <= high)
-  known
+  samples.trimmed(samples.only("CO CO2 H2O O2 N2"), "CO", low, high)
 }
 
 fn verdict(known: [Species]) -> Text {
@@ -79,17 +77,16 @@ test "a flame beyond even one product's rows is out of range" {
   expect verdict(with_short_rows(2400.0, 9000.0))
     == "out of range: below 2400 K, where the table starts for CO"
   expect verdict(with_short_rows(2200.0, 2400.0)) == "burns"
-  expect verdict(with_short_rows(0.0, 500.0) + [hot_only("H2")])
+  expect verdict(with_short_rows(0.0, 500.0) + hot_only("H2"))
     == "out of range: the table ends for CO before it starts for H2"
 }
 
-fn hot_only(name: Str) -> Species {
-  one = samples.named(name)
-  Species { ..one, rows: one.rows.filter(row => row.kelvin >= 3000.0) }
+fn hot_only(name: Str) -> List<Species> {
+  samples.trimmed(samples.only(name), name, coldest: 3000.0)
 }
 
 test "the rows of a product that's left out don't limit the range" {
-  expect burn("CH4", 1.0, known: samples.only("CO2 H2O O2 N2") + [hot_only("Ar")]) succeeds
+  expect burn("CH4", 1.0, known: samples.only("CO2 H2O O2 N2") + hot_only("Ar")) succeeds
 }
 
 test "a gas that's left out is none of the exhaust" {
@@ -131,10 +128,8 @@ test "a flame at the table's very end is in range, and one a ten-thousandth of a
 }
 
 test "soot's rows limit the range even where it isn't stable" {
-  soot = samples.named("C(s)")
-  short = Species { ..soot, rows: soot.rows.filter(row => row.kelvin <= 2000.0) }
-  expect verdict(samples.only("CO CO2 H2O O2 N2") + [short])
-    == "out of range: above 2000 K, where the table ends for C(s)"
+  known = samples.trimmed(samples.only("CO CO2 H2O O2 N2 C(s)"), "C(s)", hottest: 2000.0)
+  expect verdict(known) == "out of range: above 2000 K, where the table ends for C(s)"
 }
 
 // No float lies between the two middle rows, so no temperature has an enthalpy between theirs.

@@ -1,16 +1,8 @@
 import ./flame { Amount }
-import ./property_table
-import ./samples
+import ./samples { table_of }
 
-// The supplied elements are separated by spaces.
 fn reference(known: [Species], fuel: Str, elements: Str) -> Reference {
-  supply = Map.of_pairs(elements.words().map(symbol => ("{symbol}", 1.0)))
-  Reference(known, inlet.read_shares(fuel), supply)
-}
-
-// A table with these rows, which are separated by spaces.
-fn table_of(rows: Str) -> List<Species> {
-  property_table.parse("species,role,T_K,H_kJ_mol,S_J_mol_K\n{rows.replace(" ", "\n")}")
+  Reference(known, inlet.read_shares(fuel), samples.elements(elements))
 }
 
 test "well-known lower heating values" {

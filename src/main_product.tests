@@ -1,11 +1,8 @@
-import ./property_table
+import ./samples
 
-// The species, such as "CO2,gas", and the supplied elements are each separated by spaces.
+// Argon keeps the table from being empty.
 fn missing(species: Str, elements: Str) -> Str? {
-  rows = species.words().map(one => "{one},1000,0,0\n")
-  known =
-    property_table.parse("species,role,T_K,H_kJ_mol,S_J_mol_K\nAr,gas,1000,0,0\n{rows.join("")}")
-  first_missing(known, Map.of_pairs(elements.words().map(symbol => ("{symbol}", 1.0))))?.formula
+  first_missing(samples.table_listing("Ar,gas {species}"), samples.elements(elements))?.formula
 }
 
 test "the first that's missing is named, whatever order the elements come in" {

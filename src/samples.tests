@@ -1,4 +1,4 @@
-// The sample table, for the tests of other modules.
+// The sample table and small made-up ones, for the tests of other modules.
 import ./burner { Burner }
 import ./inlet
 import ./property_table
@@ -14,6 +14,34 @@ pub fn named(name: Str) -> Species {
 
 // Just these species, in this order. The names are separated by spaces.
 pub fn only(names: Str) -> List<Species> { names.words().map(name => named(name)) }
+
+// The same table, but the species with this name has only its rows from `coldest` to `hottest` K.
+pub fn trimmed(
+  known: [Species],
+  name: Str,
+  coldest: F64 = 0.0,
+  hottest: F64 = F64.infinity(),
+) -> List<Species> {
+  var all_species = copy known
+  edit one = all_species.first_where(one => one.name == name) else panic("there's no {name}")
+  one.rows.retain(row => coldest <= row.kelvin <= hottest)
+  all_species
+}
+
+// A table with these rows, which are separated by spaces.
+pub fn table_of(rows: Str) -> List<Species> {
+  property_table.parse("species,role,T_K,H_kJ_mol,S_J_mol_K\n{rows.words().list().join("\n")}")
+}
+
+// A table whose numbers don't matter. The species, such as "CO2,gas", are separated by spaces.
+pub fn table_listing(species: Str) -> List<Species> {
+  table_of(species.words().map(one => "{one},1000,0,0").join(" "))
+}
+
+// The symbols are separated by spaces.
+pub fn elements(symbols: Str) -> Map<Text, F64> {
+  Map.of_pairs(symbols.words().map(symbol => ("{symbol}", 1.0)))
+}
 
 // A burner at 1 atm, with both inlets at 25 °C.
 pub fn burner_of(fuel: Str, air: Str = "O2:21,N2:79") -> Burner {

@@ -54,31 +54,27 @@ test "there's no limit if the rows agree" {
 }
 
 test "the search goes on past a flame that's out of range" {
-  var known = samples.all()
-  known[0].rows = known[0].rows.filter(row => row.kelvin <= 2000.0)
+  known = samples.trimmed(samples.all(), "N2", hottest: 2000.0)
   [limit] = limits(known, "CH4", [0.2, 1, 1.8]) else panic("there's one limit")
   expect (limit.less_air.ratio, limit.more_air.ratio) == (0.304269, 0.30427)
 }
 
 test "a limit that's beyond the table is given by the nearest flames that aren't" {
-  var known = samples.all()
-  known[0].rows = known[0].rows.filter(row => row.kelvin <= 900.0)
+  known = samples.trimmed(samples.all(), "N2", hottest: 900.0)
   [limit] = limits(known, "CH4", each([0.1, 6], [0.1, 1, 2, 6])) else panic("there's one limit")
   expect limit.less_air.has_soot and not limit.more_air.has_soot and not limit.is_exact()
   expect [limit.less_air, limit.more_air].all(side => 899.99 < side.kelvin <= 900.0)
 }
 
 test "a flame that leaves the table isn't taken for a limit" {
-  var known = samples.all()
-  known[0].rows = known[0].rows.filter(row => row.kelvin <= 900.0)
+  known = samples.trimmed(samples.all(), "N2", hottest: 900.0)
   expect limits(known, "CH4", each([0.1, 1], [1, 6], [1, 2])).is_empty()
 }
 
 // Methane's flame warms from about 600 K at 0.01 to 2223 K at 1, and cools to about 1140 K at 3.
 test "a limit that's within the table is found, whichever flames around it aren't" {
   (coldest, hottest) = (each(250.0, 900.0), each(1000.0, 1400.0, 2000.0))
-  var known = samples.all()
-  known[0].rows = known[0].rows.filter(row => coldest <= row.kelvin <= hottest)
+  known = samples.trimmed(samples.all(), "N2", coldest, hottest)
   rich: Ratio = each(0.01, 0.3)
   leaner: List<Ratio> = each([0.31], [1], [1.8], [3], [0.5, 1], [1, 3])
 
@@ -89,9 +85,8 @@ test "a limit that's within the table is found, whichever flames around it aren'
 
 // At 1400 K, each oxygen atom keeps one carbon atom as CO. For methane, that's a ratio of 0.25.
 test "a furnace's limit is its exhaust's, whether or not the flames are in range" {
-  coldest = each(250.0, 1400.0)
-  var known = samples.all(), setup = samples.burner_of("CH4")
-  known[0].rows = known[0].rows.filter(row => coldest <= row.kelvin)
+  known = samples.trimmed(samples.all(), "N2", coldest: each(250.0, 1400.0))
+  var setup = samples.burner_of("CH4")
   setup.add_furnace(known, inlet.read_shares("CH4"), 1400.0)
   ratios: List<Ratio> = each([0.2, 0.3], [0.1, 1])
 
