@@ -80,7 +80,7 @@ test "a blend with exactly its own oxygen is neither a fuel nor air" {
 
 type Parts = Int where 1 <= it <= 1000
 
-test "a millionth of a part either way makes such a blend a fuel or air" (
+test "a millionth of a part either way makes a blend with its own oxygen a fuel or air" (
   propane: Parts,
   hydrogen: Parts,
   nitrogen: Parts,

@@ -227,7 +227,7 @@ test "a flame keeps its atoms and its energy, and no reaction would go further" 
 
 type ExitKelvin = Int where 250 <= it <= 3500
 
-test "so does an exhaust at any temperature, but for the heat that it gave up" (
+test "an exhaust at any temperature keeps the laws of a flame, but for the heat that it gave up" (
   fuel: Fuel,
   air_percent: Percent,
   doublings: Doublings,

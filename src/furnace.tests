@@ -19,7 +19,7 @@ test "there's a balance even if the flame is too hot for the table" {
   expect found.exhaust.kelvin == 1000.0 and found.percents is not none
 }
 
-test "there's none if the products can't hold the atoms, even if there are no products" {
+test "there's no balance if the products can't hold the atoms, even if there are no products" {
   expect fire(samples.only(each("CO2 H2O O2", "Ar")), "O2", 0.5, 1000.0) fails NoFlame.no_room_for(
     _
   )

@@ -5,7 +5,7 @@ fn missing(species: Str, elements: Str) -> Str? {
   first_missing(samples.table_listing("Ar,gas {species}"), samples.elements(elements))?.formula
 }
 
-test "the first that's missing is named, whatever order the elements come in" {
+test "the first main product that's missing is named, whatever order the elements come in" {
   names = ["CO2", "H2O", "N2", "O2", "SO2"]
   listed = each(0..=5)
   gases = names[..listed].map(name => "{name},gas").join(" ")
@@ -25,4 +25,6 @@ test "an element needs just its own main product, however that's spelled" {
     == formula
 }
 
-test "other elements need nothing" { expect missing("", "Ar Cl Co Si") is none }
+test "an element other than C, H, N, O and S needs no product" {
+  expect missing("", "Ar Cl Co Si") is none
+}

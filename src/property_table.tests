@@ -144,12 +144,12 @@ test "steam and CO2 have a range of enthalpies from 270 to 320 K, with all ends 
   expect refusal("{name},gas,{each(269.999, 320.001)},{outside},200") == "accepted"
 }
 
-test "an inlet has no such range, and nor has any other gas" {
+test "an inlet, or a gas other than steam and CO2, may have any enthalpy at room temperature" {
   species = each("H2O(l),inlet", "H2O,inlet", "CO2,inlet", "(H2O)2,gas", "H2O2,gas", "CO,gas")
   expect refusal("{species},298.15,-68.3,200") == "accepted"
 }
 
-test "the first row that's off that scale is named, even if it's also out of step" {
+test "the first row of steam or CO2 with a wrong enthalpy is named, even if it's also out of step" {
   rows = "CO2,gas,250,-395.2,207.4\nH2O,gas,280,-242.4,186.7\n\n"
     + "H2O,gas,300,{each(-57.8, -2418.0)},189\nCO2,gas,300,-94,214"
   expect is_off_scale(rows) and refusal(rows).starts_with("line 5: H2O: ")
