@@ -4,6 +4,7 @@ import tasks
 import server/scenarios { CommandResult, run_command, start_command, write_file }
 import ./audit { number }
 import ./end_to_end/printed { csv_rows, grid_rows }
+import ./end_to_end/tables { with_rows, without }
 import ./samples
 
 // Runs a test's commands on a machine where the sample table is in the file "table", and the same
@@ -61,6 +62,23 @@ test "preheating and pressure make the flame hotter" with scenarios {
   })
 }
 
+test "a liquid fuel with nested parentheses, in preheated air at 10 bar" with scenarios {
+  options = "--fuel '((CH3)3C)2O(l)' --air-temp 600 --pressure 10 --from 0.3 --to 1.3 --step 0.5"
+  rows = with_rows("((CH3)3C)2O(l),inlet,298.15,-399.6,")
+  stdout = """
+      Air     Air   Flame    Soot      N2     O2    CO2     H2O      CO      H2     OH     NO    CH4
+    ratio     mol       K     mol       %      %      %       %       %       %      %      %      %
+      0.3  17.143  1182.2  0.3952  46.037  0.000  1.322   1.942  23.288  26.170  0.000  0.000  1.241
+      0.8  45.714  2341.2       -  67.951  0.003  8.143  14.719   6.912   2.182  0.071  0.019  0.000
+      1.3  74.286  2187.2       -  73.673  4.266  9.995  11.216   0.084   0.018  0.212  0.536  0.000
+
+    As the air is cut, soot becomes stable at an air ratio of 0.3149 and 1192.9 K.
+    Air and soot are per mole of fuel. Gases are percent of the wet gas, by mole.
+
+    """
+  with_tool(() => { expect run_on(rows, options) == CommandResult { stdout } })
+}
+
 test "a row that's out of range has no numbers, and the others are still printed" with scenarios {
   with_tool(() => {
     result = run_command("table --fuel H2 --air O2 --pressure 50 --from 1 --to 3.25 --step 2.25")
@@ -94,6 +112,21 @@ test "CSV has a cell in every column, and its notes go to standard error" with s
         stdout: expected,
         stderr: "Soot isn't stable in any of these flames.\n",
       }
+  })
+}
+
+test "a row says so if the table's products can't hold its atoms" with scenarios {
+  options = "--fuel H2 --from 0.5 --to 2 --step 1.5 --csv"
+  rows = without("CO2 CO H2 OH NO CH4 C(s) H2O(l)") + "H2,inlet,298.15,0,\n"
+  stderr = "Soot isn't stable in any of these flames.\n"
+  stdout = """
+    air_ratio,air_mol,status,T_K,soot_mol,gas_mol,N2,O2,H2O
+    0.5,1.190476e+00,no mixture of the table's products can hold all of the H,,,,,,
+    2,4.761905e+00,ok,1641.151,0.000000e+00,5.261905e+00,7.149321e-01,9.502262e-02,1.900452e-01
+
+    """
+  with_tool(() => {
+    expect run_on(rows, options) == CommandResult { exit_code: 1, stdout, stderr }
   })
 }
 

@@ -2,7 +2,7 @@
 import server/scenarios { CommandResult, run_command }
 import ../main { refused, run_on, with_tool }
 import ./printed { csv_rows }
-import ./tables { coarse_table }
+import ./tables { coarse_table, with_rows, without }
 
 test "excess air takes heat from a furnace" with scenarios {
   options = "--fuel CH4 --from 1.1 --to 1.5 --step 0.2 --exit-temp 450"
@@ -60,6 +60,81 @@ test "a sooty exhaust that has to be heated" with scenarios {
   with_tool(() => {
     expect run_on(coarse_table, options) == CommandResult { stdout }
   })
+}
+
+test "a sour gas's sulfur burns to SO2, and counts in its heating value" with scenarios {
+  options = "--fuel CH4:19,H2S:1 --from 1.1 --to 1.4 --step 0.3 --exit-temp 500 --dry SO2,O2"
+  rows = with_rows("""
+    SO2,gas,298.15,-296.842,248.212
+    SO2,gas,600,-283.298,279.214
+    SO2,gas,1000,-262.414,305.767
+    SO2,gas,1400,-240.200,324.449
+    SO2,gas,2000,-205.670,344.984
+    SO2,gas,2600,-170.400,360.404
+    H2S,inlet,298.15,-20.502,
+    """)
+  stdout = """
+      Air     Air   Flame    Heat   Heat   Flue  Unburnt  Soot      N2     O2    CO2     H2O    SO2     SO2      O2
+    ratio     mol       K  kJ/mol   %LHV   %LHV     %LHV   mol       %      %      %       %      %    %dry    %dry
+      1.1  10.345  2138.3   716.1  90.84   9.16     0.00     -  72.196  1.745  8.392  17.226  0.442  0.5336  2.1077
+      1.4  13.167  1851.6   699.2  88.69  11.31     0.00     -  73.553  5.586  6.718  13.789  0.354  0.4101  6.4798
+
+    Soot isn't stable in any of these exhausts.
+    The exhaust leaves at 500.0 K. The fuel's lower heating value (LHV) is 788.3 kJ/mol.
+    Air and soot are per mole of fuel. Gases are percent of the wet gas, by mole.
+    Columns in %dry leave out the steam.
+    Under 0.001% in every row: CO, H2, OH, NO, CH4.
+
+    """
+  with_tool(() => { expect run_on(rows, options) == CommandResult { stdout } })
+}
+
+// O2's enthalpies are 0.4 kJ/mol too high, and HOH's are 2 kJ/mol above H2O's.
+test "a heating value takes the first steam in the table, and no enthalpy for oxygen"
+    with scenarios {
+  options = "--fuel CH4 --from 1.5 --to 1.5 --exit-temp 600 --dry O2"
+  first_rows = """
+    species,role,T_K,H_kJ_mol,S_J_mol_K
+    N2,gas,298.15,0.001,191.512
+    N2,gas,600,8.906,212.105
+    N2,gas,1000,21.470,228.089
+    N2,gas,1400,34.941,239.404
+    N2,gas,2000,56.132,251.985
+    N2,gas,2600,77.976,261.533
+    O2,gas,298.15,0.400,205.148
+    O2,gas,600,9.645,226.455
+    O2,gas,1000,23.107,243.586
+    O2,gas,1400,37.359,255.561
+    O2,gas,2000,59.605,268.770
+    O2,gas,2600,82.683,278.854
+    CO2,gas,298.15,-393.508,213.786
+    CO2,gas,600,-380.604,243.265
+    CO2,gas,1000,-360.111,269.286
+    CO2,gas,1400,-337.621,288.171
+    CO2,gas,2000,-302.063,309.282
+    CO2,gas,2600,-265.450,325.285
+    HOH,gas,298.15,-239.825,188.828
+    HOH,gas,600,-229.324,213.045
+    HOH,gas,1000,-213.822,232.735
+    HOH,gas,1400,-196.288,247.438
+    HOH,gas,2000,-166.788,264.916
+    HOH,gas,2600,-134.591,278.974
+
+    """
+  rows = first_rows + without("species N2 O2 CO2")  // "species" starts the header.
+  stdout = """
+      Air     Air   Flame    Heat   Heat   Flue  Unburnt  Soot      N2     O2    CO2    HOH    H2O      O2
+    ratio     mol       K  kJ/mol   %LHV   %LHV     %LHV   mol       %      %      %      %      %    %dry
+      1.5  14.286  1776.0   658.1  82.41  17.99    -0.25     -  73.832  6.542  6.542  5.248  7.836  7.5269
+
+    Soot isn't stable in any of these exhausts.
+    The exhaust leaves at 600.0 K. The fuel's lower heating value (LHV) is 798.6 kJ/mol.
+    Air and soot are per mole of fuel. Gases are percent of the wet gas, by mole.
+    Columns in %dry leave out the steam.
+    Under 0.001% in every row: CO, H2, OH, NO, CH4.
+
+    """
+  with_tool(() => { expect run_on(rows, options) == CommandResult { stdout } })
 }
 
 test "a furnace whose flame is too hot for the table" with scenarios {

@@ -1,7 +1,7 @@
 // Gives the command a bad option, blend or table.
 import server/scenarios { CommandResult, run_command, write_file }
 import ../main { refused, run_on, with_tool }
-import ./tables { coarse_table, with_numbers, with_steam_raised }
+import ./tables { coarse_table, with_numbers, with_rows, with_steam_raised }
 
 test "bad input is refused before anything is printed" with scenarios {
   with_tool(() => {
@@ -90,6 +90,13 @@ test "a blend is refused if one of its numbers is left out" with scenarios {
   })
 }
 
+test "an inlet that's only just colder than its rows is refused" with scenarios {
+  with_tool(() => {
+    expect run_on(coarse_table, "--fuel CH4 --fuel-temp 298")
+      == refused("fuel: 298 K is out of range: the table has CH4 for 298.15 to 2600 K")
+  })
+}
+
 // ## Tables
 
 fn lacks(product: Str, element: Str) -> CommandResult {
@@ -114,6 +121,13 @@ test "either inlet can call for a main product, but not with 0 parts" with scena
     plain = run_on(coarse_table, "--fuel H2 {rest}")
     expect run_on(rows, "--fuel H2:1,H2S:0 --air O2:21,N2:79,CO2:0 {rest}") == plain
     expect plain.exit_code == 0
+  })
+}
+
+test "a furnace that burns sulfur is refused if the table has no SO2" with scenarios {
+  rows = with_rows("H2S,inlet,298.15,-20.502,")
+  with_tool(() => {
+    expect run_on(rows, "--fuel CH4:19,H2S:1 --exit-temp 500") == lacks("SO2", "S")
   })
 }
 

@@ -1,8 +1,9 @@
 // Checks what the command says of soot in a flame.
-import server/scenarios { run_command, write_file }
-import ../main { with_tool }
+import server/scenarios { CommandResult, run_command, write_file }
+import ../main { run_on, with_tool }
 import ../samples
 import ./printed { csv_rows, grid_rows }
+import ./tables { coarse_table, without }
 
 test "the note on soot says whether it's stable, unknown, or starts among unknown flames"
     with scenarios {
@@ -54,6 +55,26 @@ test "both ends of a sooty band are noted" with scenarios {
   })
 }
 
+test "a sooty row between two clean ones has a limit on each side" with scenarios {
+  options = "--fuel H2 --air O2:1,CO2:30 --from 0.01 --to 1.01 --step 0.5"
+  stdout = """
+      Air     Air  Flame    Soot     O2     CO2     H2O     CO      H2     CH4
+    ratio     mol      K     mol      %       %       %      %       %       %
+     0.01   0.155  847.5       -  0.000   2.970  24.273  2.366  59.963  10.428
+     0.51   7.905  667.5  0.1345  0.000  87.702  10.303  0.710   1.080   0.204
+     1.01  15.655  643.9       -  0.031  93.779   6.190  0.000   0.000   0.000
+
+    As the air is raised, soot becomes stable at an air ratio of 0.0316 and 823.5 K.
+    As the air is cut, soot becomes stable at an air ratio of 0.8353 and 643.9 K.
+    Air and soot are per mole of fuel. Gases are percent of the wet gas, by mole.
+    Under 0.001% in every row: OH.
+
+    """
+  with_tool(() => {
+    expect run_on(coarse_table, options) == CommandResult { stdout }
+  })
+}
+
 test "soot is unknown, and not 0, if either inlet has carbon and the table has no soot"
     with scenarios {
   note = "Soot wasn't considered, since the table has none.\n"
@@ -71,6 +92,23 @@ test "soot is unknown, and not 0, if either inlet has carbon and the table has n
 
     carbon_free = run_command("no-soot --fuel H2 --air O2:1,CO2:0 --to 0.2 --csv")
     expect csv_rows(carbon_free.stdout)[0]["soot_mol"] == "0.000000e+00"
+  })
+}
+
+test "a table with no soot still gives rich and lean flames" with scenarios {
+  options = "--fuel CH4 --fuel-temp 700 --from 0.25 --to 1.25 --step 1"
+  stdout = """
+      Air     Air   Flame  Soot      N2     O2    CO2     H2O      CO      H2     OH     NO    CH4
+    ratio     mol       K   mol       %      %      %       %       %       %      %      %      %
+     0.25   2.381   959.4     ?  41.502  0.000  1.738   2.111  16.479  34.322  0.000  0.000  3.848
+     1.25  11.905  2029.1     ?  72.637  3.697  7.675  15.348   0.067   0.028  0.213  0.335  0.000
+
+    Soot wasn't considered, since the table has none.
+    Air and soot are per mole of fuel. Gases are percent of the wet gas, by mole.
+
+    """
+  with_tool(() => {
+    expect run_on(without("C(s)"), options) == CommandResult { stdout }
   })
 }
 

@@ -4,6 +4,15 @@ import ../audit { number }
 
 pub const coarse_table: [u8] = embed "../../test/coarse.csv"
 
+// The coarse table, and then these rows.
+pub fn with_rows(rows: Str) -> Text { "{coarse_table.utf8_lossy()}{rows}\n" }
+
+// The coarse table, less the species with these names, which are separated by spaces.
+pub fn without(names: Str) -> Text {
+  lines = coarse_table.utf8_lossy().lines().map(line => "{line}\n")
+  lines.filter(line => not names.words().any(name => line.starts_with("{name},"))).join("")
+}
+
 pub fn with_tagged_steam() -> Text { coarse_table.utf8_lossy().replace("H2O,gas", "H2O(g),gas") }
 
 // The coarse table, with each row's enthalpy and entropy passed through `change`.
