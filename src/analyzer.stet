@@ -2,6 +2,8 @@
 part proofs/analyzer
 
 import ./flame { Amount, Flame }
+import ./laws
+import ./main_product { MainProduct }
 import ./products
 import ./species { Species }
 
@@ -31,7 +33,7 @@ pub fn Analyzer.new(known: [Species], list: Str, supply: Map<Text, F64>) -> Anal
   }
 
   gases = read_names(list)
-  steam = known.filter(one => is_steam(one)).map(one => one.name)
+  steam = known.filter(one => MainProduct.steam.matches(one)).map(one => one.name)
   for index, name in gases {
     if name.is_empty() { refuse("a name is empty: expected gases such as O2,CO2") }
     if not known.any(one => one.name == name and one.role == :gas) {
@@ -47,12 +49,6 @@ pub fn Analyzer.new(known: [Species], list: Str, supply: Map<Text, F64>) -> Anal
 }
 
 fn read_names(list: Str) -> List<Text> { list.split(',').map(name => "{name.trim()}") }
-
-fn is_steam(one: Species) -> Bool {
-  claim result == (one.role == :gas and has_atoms_of_water(one))
-
-  one.role == :gas and one.formula.atoms == Map.of_pairs([("H", 2), ("O", 1)])
-}
 
 // Returns each of its gases' share of the dry gas, by mole, or none if there's too little dry gas.
 // The exhaust has to come from the elements that the analyzer was given.
@@ -84,16 +80,8 @@ pub fn Analyzer.fractions(self, exhaust: Flame) -> List<F64>? {
 
 // ## What the claims mean
 
-spec fn has_atoms_of_water(one: Species) -> Bool {
-  every symbol: Text {
-    one.formula.count(symbol) == if symbol == "H" { 2 } else if symbol == "O" { 1 } else { 0 }
-  }
-}
-
 spec fn names_steam(known: [Species], name: Text) -> Bool {
-  any one in known {
-    one.name == name and one.role == :gas and has_atoms_of_water(one)
-  }
+  any one in known { one.name == name and laws.is_gas(one, "H", 2, oxygen: 1) }
 }
 
 spec fn is_dry_gas(known: [Species], name: Text) -> Bool {

@@ -30,6 +30,7 @@ pub fn Burner.new(fuel: Stream, air: Stream, bar: F64) -> Burner {
 
 // `fuel` is the blend that the fuel's stream was made from.
 pub fn Burner.add_furnace(edit self, known: [Species], fuel: [Share], exit_kelvin: F64) {
+  proved require @has_main_products(known)
   claim succeeds == laws.is_within_rows(exit_kelvin, known, (old self).feed(1.0).atoms)
   claim if succeeds {
     @furnace is some(fired) and identical(fired.exit_kelvin, exit_kelvin)

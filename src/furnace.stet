@@ -24,6 +24,7 @@ pub fn Furnace.new(
   supply: Map<Text, F64>,
   exit_kelvin: F64,
 ) -> Furnace {
+  proved require laws.has_main_products(known, supply)
   claim succeeds == laws.is_within_rows(exit_kelvin, known, supply)
   claim if succeeds { identical(result.exit_kelvin, exit_kelvin) }
 

@@ -1,7 +1,8 @@
 // Finds a fuel's lower heating value, and what share of it goes where.
 import ./flame { Cooled, Flame }
-import ./formula
 import ./inlet { Share, Stream }
+import ./laws
+import ./main_product { MainProduct }
 import ./products
 import ./species { Species }
 
@@ -10,12 +11,8 @@ pub const reference_kelvin = 298.15
 // Heating values that cancel on paper may leave this share of the enthalpies behind them.
 const rounding = 1e-13
 
-table Element | symbol: Str | burns_to: Str {
-  carbon      | "C"         | "CO2"
-  hydrogen    | "H"         | "H2O"
-  sulfur      | "S"         | "SO2"
-  nitrogen    | "N"         | "N2"
-}
+// What a fuel burns to. Oxygen, like any other element, counts as ending with no enthalpy.
+const burnt_products: List<MainProduct> = [:carbon_dioxide, :steam, :sulfur_dioxide, :nitrogen]
 
 // The table doesn't give this species at the reference temperature.
 pub data Lacking { name: Text }
@@ -32,16 +29,16 @@ pub data Percents { heat: F64, flue: F64, unburnt: F64 }
 
 // `supply` has the elements of both the fuel and the air.
 pub fn Reference.new(known: [Species], fuel: [Share], supply: Map<Text, F64>) -> Reference {
+  proved require laws.has_main_products(known, supply)
+
   possible = products.possible(known, supply)
   by_product = Map.of_pairs(possible.map(one => (one.name, reference_enthalpy(one))))
 
   var by_element = Map<Text, F64>()
-  for element in Element.all {
-    if not supply.has(element.symbol) { continue }
-    burnt = formula.parse(element.burns_to) catch _ { panic("these formulas are well written") }
-    gas = possible.first_where(one => one.role == :gas and one.formula.atoms == burnt.atoms)
-      else fail Lacking { name: element.burns_to }
-    by_element[element.symbol] = reference_enthalpy(gas) / F64(burnt.count(element.symbol))
+  for product in burnt_products {
+    if not supply.has(product.element) { continue }
+    gas = product.find(known) else panic("the table has each supplied element's main product")
+    by_element[product.element] = reference_enthalpy(gas) / F64(gas.formula.count(product.element))
   }
 
   Reference { by_product, by_element, fuel_value: value_of(known, fuel, by_element) }

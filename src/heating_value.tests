@@ -1,9 +1,12 @@
 import ./flame { Amount }
-import ./samples { table_of }
+import ./samples
 
 fn reference(known: [Species], fuel: Str, elements: Str) -> Reference {
   Reference(known, inlet.read_shares(fuel), samples.elements(elements))
 }
+
+// A table with these rows and oxygen, which every burner supplies.
+fn table_of(rows: Str) -> List<Species> { samples.table_of("O2,gas,298.15,0,205 {rows}") }
 
 test "well-known lower heating values" {
   (fuel, kilojoules) = each(
@@ -33,8 +36,8 @@ test "steam is the first gas with its atoms, however that's spelled" {
 
 const hydrogen_rows = "H2,inlet,298.15,0, H2O,gas,298.15,-240,189"
 
-test "a burnt gas is needed just if its element is supplied" {
-  known = table_of("{hydrogen_rows} N2,inlet,298.15,0,")
+test "a burnt gas is needed at 298.15 K just if its element is supplied" {
+  known = table_of("{hydrogen_rows} CO2,gas,400,-390,225 SO2,gas,400,-293,260 N2,gas,400,3,200")
   expect reference(known, "H2", "H O Ar") succeeds
   (symbol, gas) = each(("C", "CO2"), ("S", "SO2"), ("N", "N2"))
   expect reference(known, "H2", "H O {symbol}") fails Lacking { name } and name == gas

@@ -25,11 +25,16 @@ pub fn MainProduct.matches(self, one: Species) -> Bool {
   one.role == :gas and one.formula.atoms == Map.of_pairs(@atoms)
 }
 
+// Returns the first species in the table that matches.
+pub fn MainProduct.find(self, known: [Species]) -> read Species? {
+  known.first_where(one => @matches(one))
+}
+
 // Returns the first of them whose element is supplied, but that isn't in the table.
 pub fn first_missing(known: [Species], supply: Map<Text, F64>) -> MainProduct? {
   claim (result is none) == laws.has_main_products(known, supply)
 
   MainProduct.all.first_where(
-    product => supply.has(product.element) and not known.any(one => product.matches(one))
+    product => supply.has(product.element) and product.find(known) is none
   )
 }

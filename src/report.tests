@@ -103,9 +103,10 @@ fn furnace_results() -> Results {
   percents = Percents { heat: 101.5, flue: -1.5, unburnt: -1e-9 }
   whole = Balance { flame: :known(2000.0), exhaust, heat: -0.1, percents }
   partial = Balance { ..whole, flame: :unknown(:not_converged), percents: none }
+  known = samples.table_of("O2,gas,298.15,0,205 O2,gas,450,4.5,217 SO2,gas,450,-290,266")
   Results {
     ..results_of([:heats(whole), :heats(partial), :unsolved(:too_little("N"))]),
-    furnace: Furnace([], [], Map.of_pairs([("S", 1.0)]), 450.0),
+    furnace: Furnace(known, [], samples.elements("S O"), 450.0),
   }
 }
 

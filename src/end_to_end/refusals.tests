@@ -117,6 +117,7 @@ test "either inlet can call for a main product, but not with 0 parts" with scena
   with_tool(() => {
     expect run_on(rows, "--fuel H2 --air O2:1,CO2:4 {rest}") == lacks("CO2", "C")
     expect run_on(rows, "--fuel H2:1,H2S:1e-320 {rest}") == lacks("SO2", "S")
+    expect run_on(rows.replace("N2,gas", "N2,inlet"), "--fuel H2 {rest}") == lacks("N2", "N")
 
     plain = run_on(coarse_table, "--fuel H2 {rest}")
     expect run_on(rows, "--fuel H2:1,H2S:0 --air O2:21,N2:79,CO2:0 {rest}") == plain
