@@ -19,13 +19,13 @@ pub data BadGas { message: Text }
 fn refuse(message: Str) -> never { fail BadGas { message } }
 
 // `list` names the gases that it reads, as in "O2, CO2". It leaves out any that can't form from the
-// elements in `supply`, so that one list serves every fuel.
-pub fn Analyzer.new(known: [Species], list: Str, supply: Map<Text, F64>) -> Analyzer {
+// supplied `elements`, so that one list serves every fuel.
+pub fn Analyzer.new(known: [Species], list: Str, elements: Set<Text>) -> Analyzer {
   spec names = read_names(list)
   claim succeeds
     == (names.all_distinct(name => name) and every name in names { is_dry_gas(known, name) })
   claim if succeeds {
-    result.gases == names.filter(name => can_form(known, name, supply))
+    result.gases == names.filter(name => can_form(known, name, elements))
   }
 
   claim if succeeds {
@@ -44,7 +44,7 @@ pub fn Analyzer.new(known: [Species], list: Str, supply: Map<Text, F64>) -> Anal
     if gases[..index].has(name) { refuse("{name} is given twice") }
   }
 
-  possible = products.possible(known, supply)
+  possible = products.possible(known, elements)
   Analyzer { gases: gases.filter(name => possible.any(one => one.name == name)), steam }
 }
 
@@ -90,8 +90,8 @@ spec fn is_dry_gas(known: [Species], name: Text) -> Bool {
     and not names_steam(known, name)
 }
 
-spec fn can_form(known: [Species], name: Text, supply: Map<Text, F64>) -> Bool {
+spec fn can_form(known: [Species], name: Text, elements: Set<Text>) -> Bool {
   any one in known {
-    one.name == name and one.role != :inlet and products.is_made_of(one, supply)
+    one.name == name and one.role != :inlet and products.is_made_of(one, elements)
   }
 }

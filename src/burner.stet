@@ -31,15 +31,14 @@ pub fn Burner.new(fuel: Stream, air: Stream, bar: F64) -> Burner {
 // `fuel` is the blend that the fuel's stream was made from.
 pub fn Burner.add_furnace(edit self, known: [Species], fuel: [Share], exit_kelvin: F64) {
   proved require @has_main_products(known)
-  claim succeeds == laws.is_within_rows(exit_kelvin, known, (old self).feed(1.0).atoms)
+  claim succeeds == laws.is_within_rows(exit_kelvin, known, (old self).elements())
   claim if succeeds {
     @furnace is some(fired) and identical(fired.exit_kelvin, exit_kelvin)
   }
 
   claim identical((@fuel, @air, @bar), (old @fuel, old @air, old @bar))
 
-  // The feed has the same elements at every air ratio, as `supplies` claims.
-  @furnace = Furnace(known, fuel, @feed(1.0).atoms, exit_kelvin)
+  @furnace = Furnace(known, fuel, @elements(), exit_kelvin)
 }
 
 // Moles of air for each mole of fuel. At a ratio of 1, there's just enough to burn it completely.
@@ -56,14 +55,18 @@ pub fn Burner.feed(self, air_ratio: F64) -> Stream {
   feed
 }
 
-pub fn Burner.supplies(self, symbol: Text) -> Bool {
-  claim every air_ratio: F64 { result == @feed(air_ratio).atoms.has(symbol) }
+// The elements that are supplied, which are the same at every air ratio.
+pub fn Burner.elements(self) -> Set<Text> {
+  claim every air_ratio: F64 {
+    every symbol: Text { result.has(symbol) == @feed(air_ratio).atoms.has(symbol) }
+  }
 
-  @fuel.atoms.has(symbol) or @air.atoms.has(symbol)
+  @fuel.elements().union(@air.elements())
 }
 
 // ## What the claims mean
 
 pub spec fn Burner.has_main_products(self, known: [Species]) -> Bool {
-  laws.has_main_products(known, @fuel.atoms) and laws.has_main_products(known, @air.atoms)
+  laws.has_main_products(known, laws.elements_in(@fuel))
+    and laws.has_main_products(known, laws.elements_in(@air))
 }

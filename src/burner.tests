@@ -56,8 +56,7 @@ test "an air ratio of 1 turns sulfur into SO2, with no oxygen missing or left ov
 
 test "either inlet can supply an element" {
   setup = samples.burner_of("H2:1,NH3:1,Ar:0", "O2,CO2")
-  expect ["H", "N", "O", "C"].all(symbol => setup.supplies(symbol))
-  expect not setup.supplies(each("Ar", "S"))
+  expect setup.elements() == samples.elements("H N O C")
 }
 
 test "the feed has the atoms and the enthalpy of both inlets" {

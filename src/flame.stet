@@ -77,7 +77,7 @@ type Chemistry {
 fn Chemistry.new(known: [Species], feed: Stream, bar: F64, possible: [Species]) -> Chemistry {
   proved require identical(
     possible,
-    known.filter(one => one.role != :inlet and products.is_made_of(one, feed.atoms)),
+    known.filter(one => one.role != :inlet and products.is_made_of(one, laws.elements_in(feed))),
   )
 
   proof filter_twice(known, feed)
@@ -97,14 +97,14 @@ pub fn solve(known: [Species], feed: Stream, bar: F64) -> Flame {
   claim if succeeds {
     every gas in result.gases {
       any one in known {
-        one.name == gas.name and products.is_made_of(one, feed.atoms)
+        one.name == gas.name and products.is_made_of(one, laws.elements_in(feed))
       }
     }
   }
 
   claim if succeeds {
     every one in known {
-      if one.role == :gas and products.is_made_of(one, feed.atoms) {
+      if one.role == :gas and products.is_made_of(one, laws.elements_in(feed)) {
         any gas in result.gases { gas.name == one.name }
       }
     }
@@ -113,7 +113,7 @@ pub fn solve(known: [Species], feed: Stream, bar: F64) -> Flame {
   // The flame's temperature is within the rows of every product that it could have.
   claim if succeeds {
     every one in known {
-      if one.role != :inlet and products.is_made_of(one, feed.atoms) {
+      if one.role != :inlet and products.is_made_of(one, laws.elements_in(feed)) {
         one.rows[0].kelvin <= result.kelvin <= one.rows[one.rows.size - 1].kelvin
       }
     }
@@ -143,7 +143,7 @@ pub fn solve(known: [Species], feed: Stream, bar: F64) -> Flame {
       and end.kelvin < start.kelvin
   }
 
-  possible = products.possible(known, feed.atoms)
+  possible = products.possible(known, feed.elements())
   chemistry = Chemistry(known, feed, bar, possible)
   chemistry.check_room(possible)
   (start, end) = products.shared_range(possible)
@@ -161,7 +161,7 @@ pub fn solve(known: [Species], feed: Stream, bar: F64) -> Flame {
 // The equilibrium at this temperature, and the heat that has to leave for the feed to end there.
 pub fn solve_at(known: [Species], feed: Stream, bar: F64, kelvin: F64) -> Cooled {
   claim if succeeds { identical(result.exhaust.kelvin, kelvin) }
-  claim if succeeds { laws.is_within_rows(kelvin, known, feed.atoms) }
+  claim if succeeds { laws.is_within_rows(kelvin, known, laws.elements_in(feed)) }
 
   // As in a flame, just the possible gases are listed, atoms are kept and free energy is lowest.
   claim if succeeds { laws.is_equilibrium(result.exhaust, known, feed, bar) }
@@ -169,7 +169,7 @@ pub fn solve_at(known: [Species], feed: Stream, bar: F64, kelvin: F64) -> Cooled
   // The exhaust holds the feed's energy, less the heat.
   claim if succeeds { laws.gives_heat(result.exhaust, result.heat, known, feed) }
 
-  possible = products.possible(known, feed.atoms)
+  possible = products.possible(known, feed.elements())
   chemistry = Chemistry(known, feed, bar, possible)
   chemistry.check_room(possible)
   check_range(possible, kelvin)

@@ -17,19 +17,19 @@ pub type FlameKelvin = known(F64) | unknown(NoFlame)
 // The heat is in joules, for the whole feed.
 pub data Balance { flame: FlameKelvin, exhaust: Flame, heat: F64, percents: Percents? }
 
-// `supply` has the elements of both the fuel and the air.
+// `elements` are those of both the fuel and the air.
 pub fn Furnace.new(
   known: [Species],
   fuel: [Share],
-  supply: Map<Text, F64>,
+  elements: Set<Text>,
   exit_kelvin: F64,
 ) -> Furnace {
-  proved require laws.has_main_products(known, supply)
-  claim succeeds == laws.is_within_rows(exit_kelvin, known, supply)
+  proved require laws.has_main_products(known, elements)
+  claim succeeds == laws.is_within_rows(exit_kelvin, known, elements)
   claim if succeeds { identical(result.exit_kelvin, exit_kelvin) }
 
-  flame.check_range(products.possible(known, supply), exit_kelvin)
-  basis = Basis.known(Reference(known, fuel, supply)) catch e { Basis.lacks(e.name) }
+  flame.check_range(products.possible(known, elements), exit_kelvin)
+  basis = Basis.known(Reference(known, fuel, elements)) catch e { Basis.lacks(e.name) }
   Furnace { exit_kelvin, basis }
 }
 
@@ -69,7 +69,7 @@ pub spec fn Furnace.is_lawful(
 ) -> Bool {
   opaque
   identical(found.exhaust.kelvin, @exit_kelvin)
-    and laws.is_within_rows(@exit_kelvin, known, feed.atoms)
+    and laws.is_within_rows(@exit_kelvin, known, laws.elements_in(feed))
     and laws.is_equilibrium(found.exhaust, known, feed, bar)
     and laws.gives_heat(found.exhaust, found.heat, known, feed)
     and is_flame_of(found.flame, known, feed, bar)

@@ -4,7 +4,7 @@ import ./samples
 // The furnace is set up from the whole sample table, and its exhaust may have only `known`.
 fn fire(known: [Species], air: Str, air_ratio: F64, exit_kelvin: F64) -> Balance {
   feed = samples.burner_of("CH4", air).feed(air_ratio)
-  Furnace(samples.all(), inlet.read_shares("CH4"), feed.atoms, exit_kelvin)
+  Furnace(samples.all(), inlet.read_shares("CH4"), feed.elements(), exit_kelvin)
     .balance(known, feed, 100.0)
 }
 

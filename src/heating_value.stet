@@ -27,16 +27,16 @@ pub type Reference {
 // Each is a percent of the fuel's lower heating value.
 pub data Percents { heat: F64, flue: F64, unburnt: F64 }
 
-// `supply` has the elements of both the fuel and the air.
-pub fn Reference.new(known: [Species], fuel: [Share], supply: Map<Text, F64>) -> Reference {
-  proved require laws.has_main_products(known, supply)
+// `elements` are those of both the fuel and the air.
+pub fn Reference.new(known: [Species], fuel: [Share], elements: Set<Text>) -> Reference {
+  proved require laws.has_main_products(known, elements)
 
-  possible = products.possible(known, supply)
+  possible = products.possible(known, elements)
   by_product = Map.of_pairs(possible.map(one => (one.name, reference_enthalpy(one))))
 
   var by_element = Map<Text, F64>()
   for product in burnt_products {
-    if not supply.has(product.element) { continue }
+    if not elements.has(product.element) { continue }
     gas = product.find(known) else panic("the table has each supplied element's main product")
     by_element[product.element] = reference_enthalpy(gas) / F64(gas.formula.count(product.element))
   }

@@ -7,22 +7,24 @@ import ./inlet { Stream }
 import ./products { Limit }
 import ./species { Properties, Species }
 
+pub spec fn elements_in(feed: Stream) -> Set<Text> { Set.of(feed.atoms.keys()) }
+
 // The gases that this feed could form, in the table's order.
 pub spec fn gases_for(known: [Species], feed: Stream) -> [Species] {
-  known.filter(one => one.role == :gas and products.is_made_of(one, feed.atoms))
+  known.filter(one => one.role == :gas and products.is_made_of(one, elements_in(feed)))
 }
 
 pub spec fn soot_for(known: [Species], feed: Stream) -> Species? {
-  known.first_where(one => one.role == :soot and products.is_made_of(one, feed.atoms))
+  known.first_where(one => one.role == :soot and products.is_made_of(one, elements_in(feed)))
 }
 
 // Each of C, H, N, O and S that's supplied has its main product among the table's gases.
-pub spec fn has_main_products(known: [Species], supply: Map<Text, F64>) -> Bool {
-  (not supply.has("C") or any one in known { is_gas(one, "C", 1, oxygen: 2) })
-    and (not supply.has("H") or any one in known { is_gas(one, "H", 2, oxygen: 1) })
-    and (not supply.has("N") or any one in known { is_gas(one, "N", 2, oxygen: 0) })
-    and (not supply.has("O") or any one in known { is_gas(one, "O", 2, oxygen: 2) })
-    and (not supply.has("S") or any one in known { is_gas(one, "S", 1, oxygen: 2) })
+pub spec fn has_main_products(known: [Species], elements: Set<Text>) -> Bool {
+  (not elements.has("C") or any one in known { is_gas(one, "C", 1, oxygen: 2) })
+    and (not elements.has("H") or any one in known { is_gas(one, "H", 2, oxygen: 1) })
+    and (not elements.has("N") or any one in known { is_gas(one, "N", 2, oxygen: 0) })
+    and (not elements.has("O") or any one in known { is_gas(one, "O", 2, oxygen: 2) })
+    and (not elements.has("S") or any one in known { is_gas(one, "S", 1, oxygen: 2) })
 }
 
 // It's a gas with these counts of the element and of oxygen, and no other atoms.
@@ -93,9 +95,9 @@ pub spec fn gives_heat(exhaust: Flame, heat: F64, known: [Species], feed: Stream
 }
 
 // The temperature is within the rows of every product that these elements could form.
-pub spec fn is_within_rows(kelvin: F64, known: [Species], supply: Map<Text, F64>) -> Bool {
+pub spec fn is_within_rows(kelvin: F64, known: [Species], elements: Set<Text>) -> Bool {
   every one in known {
-    if one.role != :inlet and products.is_made_of(one, supply) {
+    if one.role != :inlet and products.is_made_of(one, elements) {
       one.rows[0].kelvin <= kelvin <= one.rows[one.rows.size - 1].kelvin
     }
   }
@@ -178,13 +180,17 @@ pub spec fn is_colder_than(kelvin: F64, known: [Species], feed: Stream, bar: F64
 pub spec fn is_first_row(start: Limit, known: [Species], feed: Stream) -> Bool {
   opaque
   any one in known {
-    one.role != :inlet and products.is_made_of(one, feed.atoms) and products.starts_at(one, start)
+    one.role != :inlet
+      and products.is_made_of(one, elements_in(feed))
+      and products.starts_at(one, start)
   }
 }
 
 pub spec fn is_last_row(end: Limit, known: [Species], feed: Stream) -> Bool {
   opaque
   any one in known {
-    one.role != :inlet and products.is_made_of(one, feed.atoms) and products.ends_at(one, end)
+    one.role != :inlet
+      and products.is_made_of(one, elements_in(feed))
+      and products.ends_at(one, end)
   }
 }

@@ -15,8 +15,11 @@ import ./species { Species }
 import ./sweep { Ratio }
 
 // No flame or exhaust is worked out from a table that lacks a supplied element's main product.
-claim before flame.solve(known, feed, _) { laws.has_main_products(known, feed.atoms) }
-claim before flame.solve_at(known, feed, _, _) { laws.has_main_products(known, feed.atoms) }
+claim before flame.solve(known, feed, _) { laws.has_main_products(known, laws.elements_in(feed)) }
+
+claim before flame.solve_at(known, feed, _, _) {
+  laws.has_main_products(known, laws.elements_in(feed))
+}
 
 type Positive = F64 where 0.0 < it and it.is_finite(), "has to be a number above 0"
 type AirRatio = Ratio where it > 0, "has to be above 0"
@@ -74,7 +77,7 @@ fn set_up(known: [Species], options: Options) -> Burner {
   }
 
   var setup = Burner(fuel, air, options.pressure) catch e { fail Failure.bad_input(e.message) }
-  if main_product.first_missing(known, setup.feed(1.0).atoms) is some(missing) {
+  if main_product.first_missing(known, setup.elements()) is some(missing) {
     fail Failure.bad_input(
       "{missing.element} is supplied, but the table has no {missing.formula} with the role gas"
     )
@@ -93,7 +96,7 @@ fn set_up(known: [Species], options: Options) -> Burner {
 // Returns none if there's no dry column to show.
 fn set_up_analyzer(known: [Species], setup: Burner, options: Options) -> Analyzer? {
   gases = try options.dry
-  reader = Analyzer(known, gases, setup.feed(1.0).atoms) catch e {
+  reader = Analyzer(known, gases, setup.elements()) catch e {
     fail Failure.bad_input("--dry: {e.message}")
   }
 
@@ -110,7 +113,7 @@ fn run(options: Options) -> Bool {
   results = report.Results {
     runs,
     soot_limits: soot_limit.find_all(known, setup, runs),
-    is_soot_unknown: setup.supplies("C") and not known.any(one => one.role == :soot),
+    is_soot_unknown: setup.elements().has("C") and not known.any(one => one.role == :soot),
     furnace: setup.furnace,
     analyzer: reader,
   }

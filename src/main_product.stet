@@ -31,10 +31,10 @@ pub fn MainProduct.find(self, known: [Species]) -> read Species? {
 }
 
 // Returns the first of them whose element is supplied, but that isn't in the table.
-pub fn first_missing(known: [Species], supply: Map<Text, F64>) -> MainProduct? {
-  claim (result is none) == laws.has_main_products(known, supply)
+pub fn first_missing(known: [Species], elements: Set<Text>) -> MainProduct? {
+  claim (result is none) == laws.has_main_products(known, elements)
 
   MainProduct.all.first_where(
-    product => supply.has(product.element) and product.find(known) is none
+    product => elements.has(product.element) and product.find(known) is none
   )
 }

@@ -2,26 +2,26 @@
 import ./species { Species }
 
 // Returns the gases and soot whose elements are all supplied, in the table's order.
-pub fn possible(known: [Species], supply: Map<Text, F64>) -> List<Species> {
-  claim identical(result, known.filter(one => one.role != :inlet and is_made_of(one, supply)))
-  claim every one in result { is_made_of(one, supply) and one.role != :inlet }
+pub fn possible(known: [Species], elements: Set<Text>) -> List<Species> {
+  claim identical(result, known.filter(one => one.role != :inlet and is_made_of(one, elements)))
+  claim every one in result { is_made_of(one, elements) and one.role != :inlet }
   claim every one in result {
     any listed in known { identical(listed, one) }
   }
 
   claim every listed in known {
-    if is_made_of(listed, supply) and listed.role != :inlet {
+    if is_made_of(listed, elements) and listed.role != :inlet {
       any one in result { identical(listed, one) }
     }
   }
 
   known.filter(
-    one => one.role != :inlet and one.formula.atoms.all((symbol, _) => supply.has(symbol))
+    one => one.role != :inlet and one.formula.atoms.all((symbol, _) => elements.has(symbol))
   )
 }
 
-pub spec fn is_made_of(one: Species, supply: Map<Text, F64>) -> Bool {
-  every symbol, _ in one.formula.atoms { supply.has(symbol) }
+pub spec fn is_made_of(one: Species, elements: Set<Text>) -> Bool {
+  every symbol, _ in one.formula.atoms { elements.has(symbol) }
 }
 
 // A temperature at which a species' rows begin or end.

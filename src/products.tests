@@ -2,9 +2,7 @@ import ./property_table
 import ./samples
 
 fn names(fuel: Str, air: Str) -> Text {
-  possible(samples.all(), samples.burner_of(fuel, air).feed(1.0).atoms)
-    .map(one => one.name)
-    .join(" ")
+  possible(samples.all(), samples.burner_of(fuel, air).elements()).map(one => one.name).join(" ")
 }
 
 test "a product with an element that wasn't supplied is left out" {

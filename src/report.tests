@@ -143,7 +143,7 @@ test "a furnace's limit that couldn't be narrowed speaks of exhausts" {
 }
 
 fn analyzer_of(list: Str) -> Analyzer {
-  Analyzer(samples.all(), list, samples.burner_of("H2").feed(1.0).atoms)
+  Analyzer(samples.all(), list, samples.burner_of("H2").elements())
 }
 
 // The first row's exhaust is half steam, the second's is all steam, and the third has none.

@@ -3,7 +3,8 @@
 part of flame
 
 proof fn filter_twice(known: [Species], feed: Stream) {
-  spec possible = known.filter(one => one.role != :inlet and products.is_made_of(one, feed.atoms))
+  spec possible =
+    known.filter(one => one.role != :inlet and products.is_made_of(one, laws.elements_in(feed)))
   claim identical(possible.filter(one => one.role == :gas), laws.gases_for(known, feed))
 
   if known.size > 0 { filter_twice(known[..known.size - 1], feed) }
@@ -13,12 +14,12 @@ proof fn names_match(exhaust: Flame, known: [Species], feed: Stream) {
   require laws.lists_products(exhaust, known, feed)
   claim every gas in exhaust.gases {
     any one in known {
-      one.name == gas.name and products.is_made_of(one, feed.atoms)
+      one.name == gas.name and products.is_made_of(one, laws.elements_in(feed))
     }
   }
 
   claim every one in known {
-    if one.role == :gas and products.is_made_of(one, feed.atoms) {
+    if one.role == :gas and products.is_made_of(one, laws.elements_in(feed)) {
       any gas in exhaust.gases { gas.name == one.name }
     }
   }
