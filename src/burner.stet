@@ -1,6 +1,6 @@
 // A burner's two inlets, and what they feed it at each air ratio.
 import ./furnace { Furnace }
-import ./inlet { Share, Stream }
+import ./inlet { Ingredient, Stream }
 import ./laws
 import ./species { Species }
 
@@ -28,8 +28,8 @@ pub fn Burner.new(fuel: Stream, air: Stream, bar: F64) -> Burner {
   Burner { fuel, air, bar }
 }
 
-// `fuel` is the blend that the fuel's stream was made from.
-pub fn Burner.add_furnace(edit self, known: [Species], fuel: [Share], exit_kelvin: F64) {
+// `fuel` is what the fuel's stream was made from.
+pub fn Burner.add_furnace(edit self, known: [Species], fuel: [Ingredient], exit_kelvin: F64) {
   proved require @has_main_products(known)
   claim succeeds == laws.is_within_rows(exit_kelvin, known, (old self).elements())
   claim if succeeds {

@@ -44,8 +44,8 @@ test "an air ratio of 1 turns sulfur into SO2, with no oxygen missing or left ov
     each(("H2S", 1.0), ("CS2", 2.0), ("COS", 1.0), ("S8(s)", 8.0), ("CH3SH:1,CH3NO2(l):3", 0.25))
   known = property_table.parse(burnt_products)
   setup = Burner(
-    inlet.read_blend(known, fuel, 300.0),
-    inlet.read_blend(known, each("O2:21,N2:79", "O2:2,SO2:0,CO2:3,H2O:3"), 300.0),
+    inlet.read_blend(known, fuel, 300.0).stream,
+    inlet.read_blend(known, each("O2:21,N2:79", "O2:2,SO2:0,CO2:3,H2O:3"), 300.0).stream,
     1.0,
   )
   found = flame.solve(known, setup.feed(1.0), 1.0)

@@ -37,8 +37,8 @@ test "a flame that can be worked out by hand" {
     H2O,gas,300,-240,189
     H2O,gas,3300,-120,285
     """)
-  var feed = inlet.read_blend(known, "H2", 300.0)
-  feed.add(inlet.read_blend(known, "O2", 300.0), 2.5)
+  var feed = inlet.read_blend(known, "H2", 300.0).stream
+  feed.add(inlet.read_blend(known, "O2", 300.0).stream, 2.5)
   flame = solve(known, feed, 1.0)
   expect (flame.kelvin - 2700.0).abs() < 1e-3
   expect (flame.moles("H2O") - 1.0).abs() < 1e-9 and (flame.moles("O2") - 2.0).abs() < 1e-9

@@ -1,7 +1,7 @@
 // A furnace, which takes heat from the flame until the exhaust leaves at a set temperature.
 import ./flame { Flame, NoFlame }
 import ./heating_value { Percents, Reference }
-import ./inlet { Share, Stream }
+import ./inlet { Ingredient, Stream }
 import ./laws
 import ./products
 import ./species { Species }
@@ -20,7 +20,7 @@ pub data Balance { flame: FlameKelvin, exhaust: Flame, heat: F64, percents: Perc
 // `elements` are those of both the fuel and the air.
 pub fn Furnace.new(
   known: [Species],
-  fuel: [Share],
+  fuel: [Ingredient],
   elements: Set<Text>,
   exit_kelvin: F64,
 ) -> Furnace {

@@ -3,9 +3,9 @@ import ./samples
 
 // The furnace is set up from the whole sample table, and its exhaust may have only `known`.
 fn fire(known: [Species], air: Str, air_ratio: F64, exit_kelvin: F64) -> Balance {
-  feed = samples.burner_of("CH4", air).feed(air_ratio)
-  Furnace(samples.all(), inlet.read_shares("CH4"), feed.elements(), exit_kelvin)
-    .balance(known, feed, 100.0)
+  (whole, feed) = (samples.all(), samples.burner_of("CH4", air).feed(air_ratio))
+  fuel = inlet.read_blend(whole, "CH4", 298.15).ingredients
+  Furnace(whole, fuel, feed.elements(), exit_kelvin).balance(known, feed, 100.0)
 }
 
 test "a lean exhaust that's cooled to 298.15 K gives up the whole heating value" {

@@ -1,6 +1,6 @@
 // Finds a fuel's lower heating value, and what share of it goes where.
 import ./flame { Cooled, Flame }
-import ./inlet { Share, Stream }
+import ./inlet { Ingredient, Stream }
 import ./laws
 import ./main_product { MainProduct }
 import ./products
@@ -28,7 +28,7 @@ pub type Reference {
 pub data Percents { heat: F64, flue: F64, unburnt: F64 }
 
 // `elements` are those of both the fuel and the air.
-pub fn Reference.new(known: [Species], fuel: [Share], elements: Set<Text>) -> Reference {
+pub fn Reference.new(known: [Species], fuel: [Ingredient], elements: Set<Text>) -> Reference {
   proved require laws.has_main_products(known, elements)
 
   possible = products.possible(known, elements)
@@ -41,24 +41,22 @@ pub fn Reference.new(known: [Species], fuel: [Share], elements: Set<Text>) -> Re
     by_element[product.element] = reference_enthalpy(gas) / F64(gas.formula.count(product.element))
   }
 
-  Reference { by_product, by_element, fuel_value: value_of(known, fuel, by_element) }
+  Reference { by_product, by_element, fuel_value: value_of(fuel, by_element) }
 }
 
 fn reference_enthalpy(one: Species) -> F64 {
   one.properties_at(reference_kelvin)?.enthalpy else fail Lacking { name: one.name }
 }
 
-fn value_of(known: [Species], fuel: [Share], by_element: Map<Text, F64>) -> F64 {
-  total = fuel.sum(share => share.parts)
+fn value_of(fuel: [Ingredient], by_element: Map<Text, F64>) -> F64 {
   var value = 0.0, gross = 0.0
-  for share in fuel {
-    if share.parts == 0.0 { continue }
-    mole = inlet.read_blend(known, share.name, reference_kelvin) catch _ {
-      fail Lacking { name: share.name }
+  for ingredient in fuel {
+    mole = inlet.one_mole(ingredient.species, reference_kelvin) catch _ {
+      fail Lacking { name: ingredient.species.name }
     }
 
-    value += (mole.enthalpy - burnt_enthalpy(mole, by_element)) * (share.parts / total)
-    gross += mole.enthalpy.abs() * (share.parts / total)
+    value += (mole.enthalpy - burnt_enthalpy(mole, by_element)) * ingredient.fraction
+    gross += mole.enthalpy.abs() * ingredient.fraction
   }
 
   if value.abs() <= rounding * gross { 0.0 } else { value }

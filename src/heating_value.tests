@@ -1,8 +1,9 @@
 import ./flame { Amount }
 import ./samples
 
-fn reference(known: [Species], fuel: Str, elements: Str) -> Reference {
-  Reference(known, inlet.read_shares(fuel), samples.elements(elements))
+fn reference(known: [Species], fuel: Str, elements: Str, fuel_kelvin: F64 = 298.15) -> Reference {
+  blend = inlet.read_blend(known, fuel, fuel_kelvin)
+  Reference(known, blend.ingredients, samples.elements(elements))
 }
 
 // A table with these rows and oxygen, which every burner supplies.
@@ -44,9 +45,9 @@ test "a burnt gas is needed at 298.15 K just if its element is supplied" {
 }
 
 test "a fuel or a product is needed at 298.15 K just if it takes part" {
-  known = table_of("{hydrogen_rows} H2O2(l),inlet,300,-188, Ar,gas,300,0,155")
+  known = table_of("{hydrogen_rows} H2,inlet,300,0.05, H2O2(l),inlet,300,-188, Ar,gas,300,0,155")
   expect reference(known, "H2:1,H2O2(l):0", "H O") succeeds
-  expect reference(known, "H2,H2O2(l)", "H O") fails Lacking { name: "H2O2(l)" }
+  expect reference(known, "H2,H2O2(l)", "H O", fuel_kelvin: 300.0) fails Lacking { name: "H2O2(l)" }
   expect reference(known, "H2", "H O Ar") fails Lacking { name: "Ar" }
 
   sooty = table_of("{hydrogen_rows} CO2,gas,298.15,-394,214 C(s),soot,300,0,6")

@@ -9,7 +9,14 @@ pub data Stream {
   oxygen_demand: F64 = 0.0,  // moles of O2 that would burn it, negative if it has oxygen to spare
 }
 
-pub data Share { name: Text, parts: F64 }
+// A species as it's written in a blend.
+data Share { name: Text, parts: F64 }
+
+// A species in the table, and its fraction of a blend by mole.
+pub data Ingredient { species: read Species, fraction: F64 }
+
+// One mole of a blend, and what it's made of. A species with 0 parts isn't an ingredient.
+pub data Blend { stream: Stream, ingredients: List<Ingredient> }
 
 // Demands that cancel on paper may leave this share of themselves, since the parts are rounded.
 const rounding = 1e-13
@@ -36,16 +43,16 @@ pub fn Stream.add(edit self, other: Stream, moles: F64) {
   @oxygen_demand += other.oxygen_demand * moles
 }
 
-// Returns one mole of a blend, whose species are each followed by their parts by mole.
-pub fn read_blend(known: [Species], blend: Str, kelvin: F64) -> Stream {
-  claim if succeeds { is_blend(result, known, read_shares(blend), kelvin) }
+// Reads a blend, whose species are each followed by their parts by mole.
+pub fn read_blend(known: [Species], blend: Str, kelvin: F64) -> Blend {
+  claim if succeeds { is_blend(result.stream, known, read_shares(blend), kelvin) }
 
   shares = read_shares(blend)
   total = shares.sum(share => share.parts)
   if total == 0.0 { refuse("every species has 0 parts") }
   if not total.is_finite() { refuse("the parts are too large to add up") }
 
-  var stream = Stream {}, gross_demand = 0.0
+  var stream = Stream {}, ingredients = List<Ingredient>(), gross_demand = 0.0
   for done, share in shares {
     invariant are_in_range(known, shares[..done], kelvin)
     invariant has_atoms_of(stream, known, shares[..done], total)
@@ -53,18 +60,19 @@ pub fn read_blend(known: [Species], blend: Str, kelvin: F64) -> Stream {
 
     found = look_up(known, share.name)
     if share.parts > 0.0 {
-      mole = one_mole(found, kelvin)
-      stream.add(mole, share.parts / total)
-      gross_demand += mole.oxygen_demand.abs() * (share.parts / total)
+      (mole, fraction) = (one_mole(found, kelvin), share.parts / total)
+      stream.add(mole, fraction)
+      ingredients.push(Ingredient { species: found, fraction })
+      gross_demand += mole.oxygen_demand.abs() * fraction
     }
   }
 
   if stream.oxygen_demand.abs() <= rounding * gross_demand { stream.oxygen_demand = 0.0 }
-  stream
+  Blend { stream, ingredients }
 }
 
 // Either every species has a number, or none has and their parts are equal.
-pub fn read_shares(blend: Str) -> List<Share> {
+fn read_shares(blend: Str) -> List<Share> {
   shares = blend.split(',').map(share => read_share(share))
   if blend.has(':') and blend.split(',').first_where(share => not share.has(':')) is some(bare) {
     refuse("{bare.trim()} has no number: give parts for every species, or for none")
@@ -97,7 +105,7 @@ fn look_up(known: [Species], name: Str) -> read Species {
   refuse("{name} isn't in the table{hint}")
 }
 
-fn one_mole(one: Species, kelvin: F64) -> Stream {
+pub fn one_mole(one: Species, kelvin: F64) -> Stream {
   claim if not (one.coldest() <= kelvin <= one.hottest()) { fails }
   claim if succeeds {
     identical(result.enthalpy, one.properties_at(kelvin)?.enthalpy else 0.0)
@@ -142,7 +150,7 @@ pub spec fn is_mix(mixed: Stream, base: Stream, other: Stream, moles: F64) -> Bo
 }
 
 // The stream is one mole of these shares, at a temperature that's within their rows.
-pub spec fn is_blend(stream: Stream, known: [Species], shares: [Share], kelvin: F64) -> Bool {
+spec fn is_blend(stream: Stream, known: [Species], shares: [Share], kelvin: F64) -> Bool {
   total = shares.sum(share => share.parts)
   are_in_range(known, shares, kelvin)
     and has_atoms_of(stream, known, shares, total)
@@ -182,7 +190,7 @@ spec fn has_enthalpy_of(
   identical(stream.enthalpy, joules)
 }
 
-pub spec fn brings(known: [Species], share: Share, symbol: Text) -> Bool {
+spec fn brings(known: [Species], share: Share, symbol: Text) -> Bool {
   share.parts > 0.0 and count_in(known, share, symbol) > 0
 }
 

@@ -1,6 +1,8 @@
 import ./samples
 
-fn blend(text: Str, kelvin: F64 = 298.15) -> Stream { read_blend(samples.all(), text, kelvin) }
+fn blend(text: Str, kelvin: F64 = 298.15) -> Stream {
+  read_blend(samples.all(), text, kelvin).stream
+}
 
 fn refusal(text: Str, kelvin: F64 = 298.15) -> Text {
   _ = blend(text, kelvin) catch BadInlet(e) { return e.message }
@@ -24,6 +26,12 @@ test "a blend is scaled to one mole" {
 
 test "a species with 0 parts supplies no element, and needn't be in range" {
   expect blend("O2:1,Ar:0,H2O(l):0", 400.0).atoms.keys() == ["O"]
+}
+
+test "a blend's ingredients are its species that have parts, in order" {
+  known = samples.all()
+  found = read_blend(known, "H2:3,Ar:0,CH4:1", 298.15).ingredients
+  expect found.map(one => (one.species.name, one.fraction)) == [("H2", 0.75), ("CH4", 0.25)]
 }
 
 test "preheating adds enthalpy" {

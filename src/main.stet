@@ -76,7 +76,10 @@ fn set_up(known: [Species], options: Options) -> Burner {
     fail Failure.bad_input("air: {e.message}")
   }
 
-  var setup = Burner(fuel, air, options.pressure) catch e { fail Failure.bad_input(e.message) }
+  var setup = Burner(fuel.stream, air.stream, options.pressure) catch e {
+    fail Failure.bad_input(e.message)
+  }
+
   if main_product.first_missing(known, setup.elements()) is some(missing) {
     fail Failure.bad_input(
       "{missing.element} is supplied, but the table has no {missing.formula} with the role gas"
@@ -84,8 +87,7 @@ fn set_up(known: [Species], options: Options) -> Burner {
   }
 
   if options.exit_temp is some(kelvin) {
-    shares = inlet.read_shares(options.fuel) catch _ { panic("the fuel has been read already") }
-    setup.add_furnace(known, shares, kelvin) catch why {
+    setup.add_furnace(known, fuel.ingredients, kelvin) catch why {
       fail Failure.bad_input("the exit temperature is {why}")
     }
   }

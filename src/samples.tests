@@ -43,7 +43,11 @@ pub fn elements(symbols: Str) -> Set<Text> { Set.of(symbols.words().map(symbol =
 
 // A burner at 1 atm, with both inlets at 25 °C.
 pub fn burner_of(fuel: Str, air: Str = "O2:21,N2:79") -> Burner {
-  Burner(inlet.read_blend(all(), fuel, 298.15), inlet.read_blend(all(), air, 298.15), 1.01325)
+  Burner(
+    inlet.read_blend(all(), fuel, 298.15).stream,
+    inlet.read_blend(all(), air, 298.15).stream,
+    1.01325,
+  )
 }
 
 // The JANAF tables give these, in kJ/mol with the enthalpy of formation, and J/(mol K).

@@ -87,7 +87,7 @@ test "a limit that's within the table is found, whichever flames around it aren'
 test "a furnace's limit is its exhaust's, whether or not the flames are in range" {
   known = samples.trimmed(samples.all(), "N2", coldest: each(250.0, 1400.0))
   var setup = samples.burner_of("CH4")
-  setup.add_furnace(known, inlet.read_shares("CH4"), 1400.0)
+  setup.add_furnace(known, inlet.read_blend(known, "CH4", 298.15).ingredients, 1400.0)
   ratios: List<Ratio> = each([0.2, 0.3], [0.1, 1])
 
   [limit] = find_all(known, setup, ratios.map(ratio => sweep.run(known, setup, ratio)))
