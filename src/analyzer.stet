@@ -1,7 +1,7 @@
 // A flue gas analyzer, which takes the steam out of its sample before it reads some of the gases.
 part proofs/analyzer
 
-import ./flame { Amount, Flame }
+import ./flame { Amount, Exhaust }
 import ./laws
 import ./main_product { MainProduct }
 import ./products
@@ -52,7 +52,7 @@ fn read_names(list: Str) -> List<Text> { list.split(',').map(name => "{name.trim
 
 // Returns each of its gases' share of the dry gas, by mole, or none if there's too little dry gas.
 // The exhaust has to come from the elements that the analyzer was given.
-pub fn Analyzer.fractions(self, exhaust: Flame) -> List<F64>? {
+pub fn Analyzer.fractions(self, exhaust: Exhaust) -> List<F64>? {
   spec dry_total = exhaust.gases.filter(gas => not @steam.has(gas.name)).sum(gas => gas.moles)
   claim (result is not none) == (dry_total / exhaust.gases.sum(gas => gas.moles) >= 1e-6)
   claim if result is some(shares) {

@@ -50,7 +50,7 @@ test "a gas that can't form is left out, but its name is still checked" {
 
 fn reading(list: Str, gases: [(Str, F64)], soot_moles: F64 = 0.0) -> List<F64>? {
   amounts = gases.map(((name, moles)) => Amount { name, moles })
-  analyzer_of(list).fractions(Flame { kelvin: 300.0, gases: amounts, soot_moles })
+  analyzer_of(list).fractions(Exhaust { kelvin: 300.0, gases: amounts, soot_moles })
 }
 
 test "every spelling of steam is taken out, and no other gas" {

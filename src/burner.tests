@@ -1,4 +1,4 @@
-import ./flame { NoFlame }
+import ./flame { Unsolved }
 import ./property_table
 import ./samples
 
@@ -51,7 +51,7 @@ test "an air ratio of 1 turns sulfur into SO2, with no oxygen missing or left ov
   found = flame.solve(known, setup.feed(1.0), 1.0)
   expect (found.fraction("SO2") * found.gas_moles() - sulfur).abs() < 1e-8
   expect found.fraction("O2") < 1e-9
-  expect flame.solve(known, setup.feed(0.999999), 1.0) fails NoFlame.no_room_for(_)
+  expect flame.solve(known, setup.feed(0.999999), 1.0) fails Unsolved.no_room_for(_)
 }
 
 test "either inlet can supply an element" {

@@ -18,24 +18,26 @@ const gas_constant = 8.314462618  // J/(mol K)
 const search_tolerance = 1e-4
 const energy_tolerance = 1e-2
 
-// Amounts are for the whole feed. `gases` has every gas that the feed's elements could form.
-pub data Flame { kelvin: F64, gases: List<Amount>, soot_moles: F64 }
+// What a feed has become, in the flame or at some other temperature. Amounts are for the whole
+// feed. `gases` has every gas that the feed's elements could form.
+pub data Exhaust { kelvin: F64, gases: List<Amount>, soot_moles: F64 }
 pub data Amount { name: Text, moles: F64 }
 
-pub fn Flame.gas_moles(self) -> F64 { @gases.sum(gas => gas.moles) }
-pub fn Flame.has_soot(self) -> Bool { @soot_moles > 0.0 }
+pub fn Exhaust.gas_moles(self) -> F64 { @gases.sum(gas => gas.moles) }
+pub fn Exhaust.has_soot(self) -> Bool { @soot_moles > 0.0 }
 
 // A gas's share of all the gas, by mole. That's 0 for one that was left out.
-pub fn Flame.fraction(self, name: Str) -> F64 {
+pub fn Exhaust.fraction(self, name: Str) -> F64 {
   gas = @gases.first_where(gas => gas.name == name) else return 0.0
   gas.moles / @gas_moles()
 }
 
 // An exhaust that has given up `heat` joules of its feed's energy, or gained them if that's
 // negative.
-pub data Cooled { exhaust: Flame, heat: F64 }
+pub data Cooled { exhaust: Exhaust, heat: F64 }
 
-pub type NoFlame =
+// Why a flame, or an exhaust at a set temperature, is unknown.
+pub type Unsolved =
   | too_cold(Limit)
   | too_hot(Limit)
   | no_shared_range(Limit, Limit)
@@ -44,7 +46,7 @@ pub type NoFlame =
   | too_little(Text)
   | not_converged
 
-NoFlame is Shown {
+Unsolved is Shown {
   fn text(self) -> Text {
     match self {
       :too_cold(start) =>
@@ -92,7 +94,8 @@ fn Chemistry.new(known: [Species], feed: Stream, bar: F64, possible: [Species]) 
   }
 }
 
-pub fn solve(known: [Species], feed: Stream, bar: F64) -> Flame {
+// The exhaust at the flame's temperature, with no heat lost.
+pub fn solve(known: [Species], feed: Stream, bar: F64) -> Exhaust {
   // The exhaust has a gas only if all of its elements were supplied, and has every such gas.
   claim if succeeds {
     every gas in result.gases {
@@ -129,15 +132,15 @@ pub fn solve(known: [Species], feed: Stream, bar: F64) -> Flame {
   claim if succeeds { laws.keeps_energy(result, known, feed) }
 
   // A flame is called out of range only if it's beyond the row that's named.
-  claim if fails NoFlame.too_cold(start) {
+  claim if fails Unsolved.too_cold(start) {
     laws.is_first_row(start, known, feed) and laws.is_colder_than(start.kelvin, known, feed, bar)
   }
 
-  claim if fails NoFlame.too_hot(end) {
+  claim if fails Unsolved.too_hot(end) {
     laws.is_last_row(end, known, feed) and laws.is_hotter_than(end.kelvin, known, feed, bar)
   }
 
-  claim if fails NoFlame.no_shared_range(start, end) {
+  claim if fails Unsolved.no_shared_range(start, end) {
     laws.is_first_row(start, known, feed)
       and laws.is_last_row(end, known, feed)
       and end.kelvin < start.kelvin
@@ -151,9 +154,9 @@ pub fn solve(known: [Species], feed: Stream, bar: F64) -> Flame {
   // Stating these once keeps the proofs of the three claims on the range short.
   prove laws.is_first_row(start, known, feed) and laws.is_last_row(end, known, feed)
 
-  if start.kelvin > end.kelvin { fail NoFlame.no_shared_range(start, end) }
+  if start.kelvin > end.kelvin { fail Unsolved.no_shared_range(start, end) }
 
-  found = chemistry.balance_energy(start, end) catch NotConverged(_) { fail NoFlame.not_converged }
+  found = chemistry.balance_energy(start, end) catch NotConverged(_) { fail Unsolved.not_converged }
   proof names_match(found, known, feed)
   found
 }
@@ -174,13 +177,13 @@ pub fn solve_at(known: [Species], feed: Stream, bar: F64, kelvin: F64) -> Cooled
   chemistry.check_room(possible)
   check_range(possible, kelvin)
 
-  exhaust = chemistry.exhaust_at(kelvin) catch NotConverged(_) { fail NoFlame.not_converged }
+  exhaust = chemistry.exhaust_at(kelvin) catch NotConverged(_) { fail Unsolved.not_converged }
   held = chemistry.enthalpy(exhaust)
   heat = feed.enthalpy - held
 
   // This only fails if the enthalpies are too large to subtract.
   if not (((held + heat - feed.enthalpy) / chemistry.supply.sum()).abs() <= energy_tolerance) {
-    fail NoFlame.not_converged
+    fail Unsolved.not_converged
   }
 
   Cooled { exhaust, heat }
@@ -194,18 +197,18 @@ pub fn check_range(possible: [Species], kelvin: F64) {
 
   if possible.is_empty() { return }
   (start, end) = products.shared_range(possible)
-  if not (start.kelvin <= kelvin) { fail NoFlame.too_cold(start) }
-  if not (kelvin <= end.kelvin) { fail NoFlame.too_hot(end) }
+  if not (start.kelvin <= kelvin) { fail Unsolved.too_cold(start) }
+  if not (kelvin <= end.kelvin) { fail Unsolved.too_hot(end) }
 }
 
 fn Chemistry.check_room(self, possible: [Species]) {
-  if not math.sum(@supply).is_finite() { fail NoFlame.too_much_air }
+  if not math.sum(@supply).is_finite() { fail Unsolved.too_much_air }
   if @supply.find_where(moles => moles <= 0.0) is some(element) {
-    fail NoFlame.too_little(@elements[element])
+    fail Unsolved.too_little(@elements[element])
   }
 
   if capacity.leftover_element(@supply, possible.map(one => @counts(one))) is some(element) {
-    fail NoFlame.no_room_for(@elements[element])
+    fail Unsolved.no_room_for(@elements[element])
   }
 }
 
@@ -215,22 +218,22 @@ fn Chemistry.counts(self, one: Species) -> List<Int> {
 
 // The exhaust's enthalpy rises with its temperature, so the two limits show whether the flame lies
 // between them, with no need to look beyond.
-fn Chemistry.balance_energy(self, start: Limit, end: Limit) -> Flame {
+fn Chemistry.balance_energy(self, start: Limit, end: Limit) -> Exhaust {
   claim if succeeds { laws.is_equilibrium(result, @known, @feed, @bar) }
   claim if succeeds { laws.keeps_energy(result, @known, @feed) }
   claim if succeeds and start.kelvin <= end.kelvin { start.kelvin <= result.kelvin <= end.kelvin }
-  claim if fails NoFlame.too_cold(limit) {
+  claim if fails Unsolved.too_cold(limit) {
     identical(limit, start) and laws.is_colder_than(start.kelvin, @known, @feed, @bar)
   }
 
-  claim if fails NoFlame.too_hot(limit) {
+  claim if fails Unsolved.too_hot(limit) {
     identical(limit, end) and laws.is_hotter_than(end.kelvin, @known, @feed, @bar)
   }
 
   low = Point { x: start.kelvin, y: @surplus(@exhaust_at(start.kelvin)) }
-  if low.y > search_tolerance { fail NoFlame.too_cold(start) }
+  if low.y > search_tolerance { fail Unsolved.too_cold(start) }
   high = Point { x: end.kelvin, y: @surplus(@exhaust_at(end.kelvin)) }
-  if high.y < -search_tolerance { fail NoFlame.too_hot(end) }
+  if high.y < -search_tolerance { fail Unsolved.too_hot(end) }
 
   found = @exhaust_at(root.find(low, high, search_tolerance, x => @surplus(@exhaust_at(x))))
   if not (@surplus(found).abs() <= energy_tolerance) { fail NotConverged {} }
@@ -238,7 +241,7 @@ fn Chemistry.balance_energy(self, start: Limit, end: Limit) -> Flame {
 }
 
 // The equilibrium at this temperature, whatever energy it holds.
-fn Chemistry.exhaust_at(self, kelvin: F64) -> Flame {
+fn Chemistry.exhaust_at(self, kelvin: F64) -> Exhaust {
   claim if succeeds {
     identical(result.kelvin, kelvin) and laws.is_equilibrium(result, @known, @feed, @bar)
   }
@@ -249,20 +252,20 @@ fn Chemistry.exhaust_at(self, kelvin: F64) -> Flame {
     Amount { name: @gases[gas].name, moles: mixture.gas_moles[gas] }
   })
 
-  exhaust = Flame { kelvin, gases, soot_moles: mixture.soot_moles }
+  exhaust = Exhaust { kelvin, gases, soot_moles: mixture.soot_moles }
   proof atoms_carry_over(self, problem, mixture, exhaust)
   proof potentials_carry_over(self, problem, mixture, exhaust)
   exhaust
 }
 
 // How far the exhaust's enthalpy is above the feed's, in joules for each mole of atoms.
-fn Chemistry.surplus(self, exhaust: Flame) -> F64 {
+fn Chemistry.surplus(self, exhaust: Exhaust) -> F64 {
   claim identical(result, laws.energy_gained(exhaust, @known, @feed))
 
   (@enthalpy(exhaust) - @feed.enthalpy) / @supply.sum()
 }
 
-fn Chemistry.enthalpy(self, exhaust: Flame) -> F64 {
+fn Chemistry.enthalpy(self, exhaust: Exhaust) -> F64 {
   claim identical(result, laws.energy_held(exhaust, @known, @feed))
 
   var enthalpy = 0.0

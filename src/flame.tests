@@ -4,12 +4,12 @@ import ./samples
 
 const air = "O2:21,N2:79"
 
-fn burn(fuel: Str, air_ratio: F64, oxidizer: Str = air, known: [Species] = []) -> Flame {
+fn burn(fuel: Str, air_ratio: F64, oxidizer: Str = air, known: [Species] = []) -> Exhaust {
   feed = samples.burner_of(fuel, oxidizer).feed(air_ratio)
   if known.is_empty() { solve(samples.all(), feed, 1.01325) } else { solve(known, feed, 1.01325) }
 }
 
-fn Flame.moles(self, name: Str) -> F64 {
+fn Exhaust.moles(self, name: Str) -> F64 {
   @gases.first_where(gas => gas.name == name)?.moles else panic("there's no {name}")
 }
 
@@ -48,11 +48,11 @@ test "complete products burn hotter, and can't hold a rich flame" {
   flame = burn("CH4", 1.0, known: samples.only("CO2 H2O O2 N2"))
   expect (flame.kelvin - 2326.0).abs() < 3.0
   expect flame.moles("O2") < 1e-9 and not flame.has_soot()
-  expect burn("CH4", 0.999, known: samples.only("CO2 H2O O2 N2")) fails NoFlame.no_room_for(_)
-  expect burn("CH4", 1.0, known: samples.only("CO2 H2O O2")) fails NoFlame.no_room_for("N")
-  expect burn("CH4", 1.0, known: samples.only("CO2 O2 N2")) fails NoFlame.no_room_for("H")
-  expect burn("CH4", 1.0, known: samples.only("H2O O2 N2")) fails NoFlame.no_room_for("C")
-  expect burn("CH4", 1.0, known: samples.only("Ar")) fails NoFlame.no_room_for(_)
+  expect burn("CH4", 0.999, known: samples.only("CO2 H2O O2 N2")) fails Unsolved.no_room_for(_)
+  expect burn("CH4", 1.0, known: samples.only("CO2 H2O O2")) fails Unsolved.no_room_for("N")
+  expect burn("CH4", 1.0, known: samples.only("CO2 O2 N2")) fails Unsolved.no_room_for("H")
+  expect burn("CH4", 1.0, known: samples.only("H2O O2 N2")) fails Unsolved.no_room_for("C")
+  expect burn("CH4", 1.0, known: samples.only("Ar")) fails Unsolved.no_room_for(_)
 }
 
 // CO2 = C(s) + O2 takes 396 kJ/mol, so at 2326 K about a billionth of the CO2 splits.
@@ -67,7 +67,7 @@ fn with_short_rows(low: F64, high: F64) -> List<Species> {
 }
 
 fn verdict(known: [Species]) -> Text {
-  _ = burn("CH4", 1.0, known: known) catch NoFlame(why) { return "{why}" }
+  _ = burn("CH4", 1.0, known: known) catch Unsolved(why) { return "{why}" }
   "burns"
 }
 
@@ -96,17 +96,17 @@ test "a gas that's left out is none of the exhaust" {
 test "each reason that a row has no flame is put in words" {
   expect verdict(samples.only("CO2 H2O O2"))
     == "no mixture of the table's products can hold all of the N"
-  expect "{NoFlame.too_much_air}" == "the amount of air is too large to compute with"
-  expect "{NoFlame.not_converged}" == "the search found no mixture that passes the checks"
+  expect "{Unsolved.too_much_air}" == "the amount of air is too large to compute with"
+  expect "{Unsolved.not_converged}" == "the search found no mixture that passes the checks"
 }
 
 test "more air than a float can count is reported" {
-  expect burn("CH4", 1.0, "O2:1e-308,N2:1") fails NoFlame.too_much_air
+  expect burn("CH4", 1.0, "O2:1e-308,N2:1") fails Unsolved.too_much_air
 }
 
 test "an element whose amount rounds to 0 is reported, and not left out" {
-  expect burn("H2:1e10,CH4:1e-320", 1.0) fails NoFlame.too_little("C")
-  expect burn("CH4", 1e-6, "O2:1,Ar:1e-320") fails NoFlame.too_little("Ar")
+  expect burn("H2:1e10,CH4:1e-320", 1.0) fails Unsolved.too_little("C")
+  expect burn("CH4", 1e-6, "O2:1,Ar:1e-320") fails Unsolved.too_little("Ar")
   expect burn("CH4", 1e-6, "O2:1,Ar:1e-300").moles("Ar").is_near(2e-306, 1e-315)
 }
 
@@ -123,8 +123,8 @@ test "a flame at the table's very end is in range, and one a ten-thousandth of a
     """)
   kelvin = each(300.0, 300.0001, 301.0, 1999.0, 1999.9999, 2000.0)
   expect solve(known, argon(20.0 * (kelvin - 300.0)), 1.0).kelvin.is_near(kelvin, 1e-5)
-  expect solve(known, argon(-0.002), 1.0) fails NoFlame.too_cold(_)
-  expect solve(known, argon(34_000.002), 1.0) fails NoFlame.too_hot(_)
+  expect solve(known, argon(-0.002), 1.0) fails Unsolved.too_cold(_)
+  expect solve(known, argon(34_000.002), 1.0) fails Unsolved.too_hot(_)
 }
 
 test "soot's rows limit the range even where it isn't stable" {
@@ -142,7 +142,7 @@ test "a flame whose energy is off by more than 0.01 J isn't given" {
     Ar,gas,2000,35,194
     """)
   expect solve(known, argon(14_500.009), 1.0).kelvin == 1000.0
-  expect solve(known, argon(each(14_500.011, 14_500.5)), 1.0) fails NoFlame.not_converged
+  expect solve(known, argon(each(14_500.011, 14_500.5)), 1.0) fails Unsolved.not_converged
 }
 
 test "an exhaust gives up heat below its flame's temperature, and takes it in above" {
@@ -156,21 +156,21 @@ test "an exhaust gives up heat below its flame's temperature, and takes it in ab
 test "an exhaust has to be within every product's rows" {
   (known, feed) = (with_short_rows(400.0, 2200.0), samples.burner_of("CH4").feed(1.0))
   expect solve_at(known, feed, 1.0, each(400.0, 2200.0)) succeeds
-  expect solve_at(known, feed, 1.0, 399.999) fails NoFlame.too_cold(Limit { name: "CO", .. })
-  expect solve_at(known, feed, 1.0, 2200.001) fails NoFlame.too_hot(Limit { name: "CO", .. })
+  expect solve_at(known, feed, 1.0, 399.999) fails Unsolved.too_cold(Limit { name: "CO", .. })
+  expect solve_at(known, feed, 1.0, 2200.001) fails Unsolved.too_hot(Limit { name: "CO", .. })
 }
 
 test "heat that overflows a float isn't given" {
   feed = Stream { atoms: Map.of_pairs([("Ar", 1e305)]) }
   expect solve_at(samples.all(), feed, 1.0, 300.0) succeeds
-  expect solve_at(samples.all(), feed, 1.0, 3000.0) fails NoFlame.not_converged
+  expect solve_at(samples.all(), feed, 1.0, 3000.0) fails Unsolved.not_converged
 }
 
-// ## A model that checks a flame against the laws, with none of the solver's code
+// ## A model that checks an exhaust against the laws, with none of the solver's code
 
-fn atoms_out(flame: Flame, symbol: Str) -> F64 {
-  soot = if symbol == "C" { flame.soot_moles } else { 0.0 }
-  soot + flame.gases.sum(gas => gas.moles * F64(formula.parse(gas.name).count(symbol)))
+fn atoms_out(exhaust: Exhaust, symbol: Str) -> F64 {
+  soot = if symbol == "C" { exhaust.soot_moles } else { 0.0 }
+  soot + exhaust.gases.sum(gas => gas.moles * F64(formula.parse(gas.name).count(symbol)))
 }
 
 fn tabulated(known: [Species], name: Str, kelvin: F64) -> Properties {
@@ -179,12 +179,13 @@ fn tabulated(known: [Species], name: Str, kelvin: F64) -> Properties {
 }
 
 // The change in free energy over RT as a reaction goes forward, which is 0 at equilibrium.
-fn drive(known: [Species], flame: Flame, bar: F64, reaction: [(F64, Str)]) -> F64 {
+fn drive(known: [Species], exhaust: Exhaust, bar: F64, reaction: [(F64, Str)]) -> F64 {
   reaction.sum(((count, name)) => {
-    at = tabulated(known, name, flame.kelvin)
-    activity = if name == "C(s)" { 1.0 } else { bar * flame.moles(name) / flame.gas_moles() }
-    count
-      * ((at.enthalpy - flame.kelvin * at.entropy) / (8.314462618 * flame.kelvin) + activity.ln())
+    at = tabulated(known, name, exhaust.kelvin)
+    activity = if name == "C(s)" { 1.0 } else { bar * exhaust.moles(name) / exhaust.gas_moles() }
+    count * (
+      (at.enthalpy - exhaust.kelvin * at.entropy) / (8.314462618 * exhaust.kelvin) + activity.ln()
+    )
   })
 }
 
@@ -241,13 +242,16 @@ test "an exhaust at any temperature keeps the laws of a flame, but for the heat 
   expect_lawful(exhaust, known, Stream { ..feed, enthalpy: feed.enthalpy - heat }, bar)
 }
 
-fn expect_lawful(flame: Flame, known: [Species], feed: Stream, bar: F64) {
-  for symbol, moles in feed.atoms { expect (atoms_out(flame, symbol) / moles - 1.0).abs() < 1e-9 }
-  enthalpy = flame.soot_moles * tabulated(known, "C(s)", flame.kelvin).enthalpy
-    + flame.gases.sum(gas => gas.moles * tabulated(known, gas.name, flame.kelvin).enthalpy)
+fn expect_lawful(exhaust: Exhaust, known: [Species], feed: Stream, bar: F64) {
+  for symbol, moles in feed.atoms {
+    expect (atoms_out(exhaust, symbol) / moles - 1.0).abs() < 1e-9
+  }
+
+  enthalpy = exhaust.soot_moles * tabulated(known, "C(s)", exhaust.kelvin).enthalpy
+    + exhaust.gases.sum(gas => gas.moles * tabulated(known, gas.name, exhaust.kelvin).enthalpy)
   expect (enthalpy - feed.enthalpy).abs() < 0.1
 
-  for reaction in reactions { expect drive(known, flame, bar, reaction).abs() < 1e-6 }
-  sooting = drive(known, flame, bar, [(-2.0, "CO"), (1.0, "CO2"), (1.0, "C(s)")])
-  expect if flame.has_soot() { sooting.abs() < 1e-6 } else { sooting > -1e-6 }
+  for reaction in reactions { expect drive(known, exhaust, bar, reaction).abs() < 1e-6 }
+  sooting = drive(known, exhaust, bar, [(-2.0, "CO"), (1.0, "CO2"), (1.0, "C(s)")])
+  expect if exhaust.has_soot() { sooting.abs() < 1e-6 } else { sooting > -1e-6 }
 }

@@ -1,5 +1,5 @@
 // A furnace, which takes heat from the flame until the exhaust leaves at a set temperature.
-import ./flame { Flame, NoFlame }
+import ./flame { Exhaust, Unsolved }
 import ./heating_value { Percents, Reference }
 import ./inlet { Ingredient, Stream }
 import ./laws
@@ -12,10 +12,10 @@ pub type Basis = known(Reference) | lacks(Text)
 pub type Furnace { pub readonly exit_kelvin: F64, pub readonly basis: Basis }
 
 // The temperature with no heat lost.
-pub type FlameKelvin = known(F64) | unknown(NoFlame)
+pub type FlameKelvin = known(F64) | unknown(Unsolved)
 
 // The heat is in joules, for the whole feed.
-pub data Balance { flame: FlameKelvin, exhaust: Flame, heat: F64, percents: Percents? }
+pub data Balance { flame: FlameKelvin, exhaust: Exhaust, heat: F64, percents: Percents? }
 
 // `elements` are those of both the fuel and the air.
 pub fn Furnace.new(

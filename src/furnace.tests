@@ -22,7 +22,7 @@ test "there's a balance even if the flame is too hot for the table" {
 }
 
 test "there's no balance if the products can't hold the atoms, even if there are no products" {
-  expect fire(samples.only(each("CO2 H2O O2", "Ar")), "O2", 0.5, 1000.0) fails NoFlame.no_room_for(
+  expect fire(samples.only(each("CO2 H2O O2", "Ar")), "O2", 0.5, 1000.0) fails Unsolved.no_room_for(
     _
   )
 }

@@ -1,5 +1,5 @@
 // Finds a fuel's lower heating value, and what share of it goes where.
-import ./flame { Cooled, Flame }
+import ./flame { Cooled, Exhaust }
 import ./inlet { Ingredient, Stream }
 import ./laws
 import ./main_product { MainProduct }
@@ -84,7 +84,7 @@ pub fn Reference.percents(self, cooled: Cooled, feed: Stream) -> Percents? {
 }
 
 // What the exhaust would hold at the reference temperature, with its makeup unchanged.
-fn Reference.enthalpy(self, exhaust: Flame) -> F64 {
+fn Reference.enthalpy(self, exhaust: Exhaust) -> F64 {
   in_soot = if exhaust.has_soot() { exhaust.soot_moles * @by_product["C(s)"] } else { 0.0 }
   in_soot + exhaust.gases.sum(gas => gas.moles * @by_product[gas.name])
 }

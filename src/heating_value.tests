@@ -59,13 +59,18 @@ test "a fuel or a product is needed at 298.15 K just if it takes part" {
 test "percents that can be worked out by hand" {
   known = table_of("CO2,gas,298.15,-398,214 C(s),soot,298.15,2,6")
   feed = Stream { atoms: Map.of_pairs([("C", 1.0), ("O", 1.5)]), enthalpy: 22_000.0 }
-  exhaust = Flame { kelvin: 2000.0, gases: [Amount { name: "CO2", moles: 0.75 }], soot_moles: 0.25 }
+  exhaust = Exhaust {
+    kelvin: 2000.0,
+    gases: [Amount { name: "CO2", moles: 0.75 }],
+    soot_moles: 0.25,
+  }
+
   found = reference(known, "C(s)", "C O").percents(Cooled { exhaust, heat: 200_000.0 }, feed)
   expect found == Percents { heat: 50.0, flue: 30.0, unburnt: 25.0 }
 }
 
 fn Reference.has_percents(self) -> Bool {
-  exhaust = Flame { kelvin: 400.0, gases: [], soot_moles: 0.0 }
+  exhaust = Exhaust { kelvin: 400.0, gases: [], soot_moles: 0.0 }
   @percents(Cooled { exhaust, heat: 1000.0 }, Stream {}) is not none
 }
 

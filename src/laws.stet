@@ -1,8 +1,8 @@
-// The laws that a flame has to obey, stated from the table and the feed. Only claims use them.
+// The laws that an exhaust has to obey, stated from the table and the feed. Only claims use them.
 //
 // They repeat their sums, limits and constants on purpose. If they shared the solver's, one slip
 // would change both the answer and what judges it.
-import ./flame { Flame }
+import ./flame { Exhaust }
 import ./inlet { Stream }
 import ./products { Limit }
 import ./species { Properties, Species }
@@ -37,7 +37,7 @@ pub spec fn is_gas(one: Species, element: Text, count: Int, oxygen: Int) -> Bool
 }
 
 // The exhaust lists each of those gases once, and has soot only if that could form.
-pub spec fn lists_products(exhaust: Flame, known: [Species], feed: Stream) -> Bool {
+pub spec fn lists_products(exhaust: Exhaust, known: [Species], feed: Stream) -> Bool {
   gases = gases_for(known, feed)
   exhaust.gases.size == gases.size
     and (every i, gas in gases { exhaust.gases[i].name == gas.name })
@@ -45,7 +45,7 @@ pub spec fn lists_products(exhaust: Flame, known: [Species], feed: Stream) -> Bo
 }
 
 // No amount is negative, and each element comes out as it went in, to one part in a billion.
-pub spec fn keeps_atoms(exhaust: Flame, known: [Species], feed: Stream) -> Bool {
+pub spec fn keeps_atoms(exhaust: Exhaust, known: [Species], feed: Stream) -> Bool {
   gases = gases_for(known, feed)
   lists_products(exhaust, known, feed)
     and exhaust.soot_moles >= 0.0
@@ -65,7 +65,7 @@ pub spec fn keeps_atoms(exhaust: Flame, known: [Species], feed: Stream) -> Bool 
 }
 
 // The enthalpy of the exhaust's gases and soot, in joules.
-pub spec fn energy_held(exhaust: Flame, known: [Species], feed: Stream) -> F64 {
+pub spec fn energy_held(exhaust: Exhaust, known: [Species], feed: Stream) -> F64 {
   opaque
   gases = gases_for(known, feed)
   in_gas = range_list(0, gases.size)
@@ -79,17 +79,17 @@ pub spec fn energy_held(exhaust: Flame, known: [Species], feed: Stream) -> F64 {
 }
 
 // How far the exhaust's enthalpy is above the feed's, in joules for each mole of atoms.
-pub spec fn energy_gained(exhaust: Flame, known: [Species], feed: Stream) -> F64 {
+pub spec fn energy_gained(exhaust: Exhaust, known: [Species], feed: Stream) -> F64 {
   opaque
   (energy_held(exhaust, known, feed) - feed.enthalpy) / feed.atoms.values().sum()
 }
 
-pub spec fn keeps_energy(exhaust: Flame, known: [Species], feed: Stream) -> Bool {
+pub spec fn keeps_energy(exhaust: Exhaust, known: [Species], feed: Stream) -> Bool {
   energy_gained(exhaust, known, feed).abs() <= 0.01
 }
 
 // The exhaust and the heat together hold the feed's energy, as closely as a flame does alone.
-pub spec fn gives_heat(exhaust: Flame, heat: F64, known: [Species], feed: Stream) -> Bool {
+pub spec fn gives_heat(exhaust: Exhaust, heat: F64, known: [Species], feed: Stream) -> Bool {
   gained = energy_held(exhaust, known, feed) + heat - feed.enthalpy
   (gained / feed.atoms.values().sum()).abs() <= 0.01
 }
@@ -103,7 +103,7 @@ pub spec fn is_within_rows(kelvin: F64, known: [Species], elements: Set<Text>) -
   }
 }
 
-pub spec fn moles_at(exhaust: Flame, index: Int) -> F64 {
+pub spec fn moles_at(exhaust: Exhaust, index: Int) -> F64 {
   exhaust.gases.get(index)?.moles else F64.nan()
 }
 
@@ -117,7 +117,7 @@ pub spec fn tabulated(one: Species, kelvin: F64) -> Properties {
 // chemical potential of its atoms, and soot that's absent has no less. Free energy is convex, so no
 // other mixture is then lower.
 pub spec fn is_lowest(
-  exhaust: Flame,
+  exhaust: Exhaust,
   known: [Species],
   feed: Stream,
   bar: F64,
@@ -145,7 +145,7 @@ pub spec fn is_lowest(
     }
 }
 
-pub spec fn is_equilibrium(exhaust: Flame, known: [Species], feed: Stream, bar: F64) -> Bool {
+pub spec fn is_equilibrium(exhaust: Exhaust, known: [Species], feed: Stream, bar: F64) -> Bool {
   keeps_atoms(exhaust, known, feed)
     and any potentials: List<F64> { is_lowest(exhaust, known, feed, bar, potentials) }
 }
@@ -160,7 +160,7 @@ pub spec fn free_energy(one: Species, kelvin: F64) -> F64 {
 // The equilibrium at this temperature holds less energy than the feed, so the flame is hotter.
 pub spec fn is_hotter_than(kelvin: F64, known: [Species], feed: Stream, bar: F64) -> Bool {
   opaque
-  any exhaust: Flame {
+  any exhaust: Exhaust {
     identical(exhaust.kelvin, kelvin)
       and is_equilibrium(exhaust, known, feed, bar)
       and energy_gained(exhaust, known, feed) < 0.0
@@ -169,7 +169,7 @@ pub spec fn is_hotter_than(kelvin: F64, known: [Species], feed: Stream, bar: F64
 
 pub spec fn is_colder_than(kelvin: F64, known: [Species], feed: Stream, bar: F64) -> Bool {
   opaque
-  any exhaust: Flame {
+  any exhaust: Exhaust {
     identical(exhaust.kelvin, kelvin)
       and is_equilibrium(exhaust, known, feed, bar)
       and energy_gained(exhaust, known, feed) > 0.0

@@ -130,7 +130,7 @@ test "a row says so if the table's products can't hold its atoms" with scenarios
   })
 }
 
-// The columns come from the first flame, so every flame has to have the same gases.
+// The columns come from the first exhaust, so every exhaust has to have the same gases.
 test "CSV has a gas even if there's too little of it for the first row" with scenarios {
   with_tool(() => {
     result = run_command("table --fuel CH4 --air O2:1,Ar:1e-320 --from 0.000001 --step 1 --csv")

@@ -3,7 +3,7 @@ import csv
 import printf
 import unicode
 import ./analyzer { Analyzer }
-import ./flame { Flame }
+import ./flame { Exhaust }
 import ./furnace { Balance, Furnace }
 import ./heating_value
 import ./soot_limit { SootLimit }
@@ -84,12 +84,12 @@ fn percent_cells(balance: Balance, places: Int, unknown: Str) -> List<Text> {
   [percents.heat, percents.flue, percents.unburnt].map(value => fixed(value, places))
 }
 
-fn dry_cells(reader: Analyzer, found: Flame) -> List<Text> {
+fn dry_cells(reader: Analyzer, found: Exhaust) -> List<Text> {
   fractions = reader.fractions(found) else return reader.gases.map(_ => "?")
   fractions.map(fraction => (100.0 * fraction).to_fixed(4))
 }
 
-fn first_exhaust(runs: [Run]) -> read Flame? {
+fn first_exhaust(runs: [Run]) -> read Exhaust? {
   runs.first_where(run => run.exhaust() is not none)?.exhaust()
 }
 
@@ -193,7 +193,7 @@ fn split_gases(runs: [Run]) -> (List<Text>, List<Text>) {
   )
 }
 
-fn percent(found: Flame, name: Str) -> F64 { 100.0 * found.fraction(name) }
+fn percent(found: Exhaust, name: Str) -> F64 { 100.0 * found.fraction(name) }
 
 fn places_needed(ratio: Ratio) -> Int {
   (_, decimals) = ratio.text().without_trailing_zeros().cut('.')
@@ -209,7 +209,7 @@ fn ratio_text(ratio: Ratio, places: Int) -> Text {
 }
 
 // Stable soot never looks like none.
-fn soot_cell(found: Flame) -> Text {
+fn soot_cell(found: Exhaust) -> Text {
   if not found.has_soot() { return "-" }
   if found.soot_moles < 0.0001 { "<0.0001" } else { found.soot_moles.to_fixed(4) }
 }

@@ -5,7 +5,7 @@ import ./soot_limit { Side }
 import ./sweep { Outcome }
 
 test "a trace of soot doesn't look like none" {
-  cells = [0.0, 1e-9, 0.00009, 0.0001, 0.25].map(soot_moles => soot_cell(Flame {
+  cells = [0.0, 1e-9, 0.00009, 0.0001, 0.25].map(soot_moles => soot_cell(Exhaust {
     kelvin: 900.0,
     gases: [],
     soot_moles,
@@ -48,7 +48,7 @@ fn with_trace(fraction: F64) -> Outcome {
     Amount { name: "N2", moles: 1.0 - fraction },
     Amount { name: "NO", moles: fraction },
   ]
-  :burns(Flame { kelvin: 3100.0, gases, soot_moles: 0.0 })
+  :burns(Exhaust { kelvin: 3100.0, gases, soot_moles: 0.0 })
 }
 
 test "each reason stays on its own row, and close ratios can be told apart" {
@@ -99,7 +99,7 @@ test "only a number that rounds to zero loses its minus sign" {
 
 // The first row has everything, the second only its exhaust and heat, and the third nothing.
 fn furnace_results() -> Results {
-  exhaust = Flame { kelvin: 450.0, gases: [Amount { name: "N2", moles: 1.0 }], soot_moles: 0.0 }
+  exhaust = Exhaust { kelvin: 450.0, gases: [Amount { name: "N2", moles: 1.0 }], soot_moles: 0.0 }
   percents = Percents { heat: 101.5, flue: -1.5, unburnt: -1e-9 }
   whole = Balance { flame: :known(2000.0), exhaust, heat: -0.1, percents }
   partial = Balance { ..whole, flame: :unknown(:not_converged), percents: none }
@@ -154,7 +154,7 @@ fn dry_results() -> Results {
       Amount { name: "H2O", moles: 0.5 },
       Amount { name: "NO", moles: dry_moles * 0.000004 },
     ]
-    Outcome.burns(Flame { kelvin: 2000.0, gases, soot_moles: 0.0 })
+    Outcome.burns(Exhaust { kelvin: 2000.0, gases, soot_moles: 0.0 })
   })
 
   Results {

@@ -1,6 +1,4 @@
 // Finds the air ratios at which soot becomes stable, between the rows of a sweep.
-//
-// In a furnace, each "flame" here is the exhaust as it leaves.
 import ./burner { Burner }
 import ./furnace { Balance }
 import ./species { Species }
@@ -8,8 +6,8 @@ import ./sweep { Ratio, Run }
 
 pub data Side { ratio: Ratio, kelvin: F64, has_soot: Bool }
 
-// Soot is stable on just one side. The sides are as close as two ratios can be, unless ratios that
-// have no flame keep them apart.
+// Soot is stable on just one side. The sides are as close as two ratios can be, unless unsolved
+// ratios keep them apart.
 pub data SootLimit { less_air: Side, more_air: Side }
 
 pub fn SootLimit.is_exact(self) -> Bool { (@more_air.ratio - @less_air.ratio).units == 1 }
@@ -25,7 +23,7 @@ pub fn find_all(known: [Species], setup: Burner, runs: [Run]) -> List<SootLimit>
   claim has_each_change(result, runs)
 
   first = runs.first() else return []
-  var walk = Walk { start: first.ratio, last_flame: side_of(first) }
+  var walk = Walk { start: first.ratio, last_solved: side_of(first) }
   for index in 1..runs.size {
     // This is what makes each limit real, narrow and in order.
     invariant walk.start == first.ratio and walk.is_at(runs[index - 1], known, setup)
@@ -38,11 +36,11 @@ pub fn find_all(known: [Species], setup: Burner, runs: [Run]) -> List<SootLimit>
   walk.limits
 }
 
-// Goes from less air to more, and notes a limit wherever a flame differs in soot from the last.
-type Walk { start: Ratio, last_flame: Side?, limits: List<SootLimit> = [] }
+// Goes from less air to more, and notes a limit wherever an exhaust differs in soot from the last.
+type Walk { start: Ratio, last_solved: Side?, limits: List<SootLimit> = [] }
 
 // Goes on from `less` to `more`, halving the step for as long as its ends differ. They also differ
-// if one is out of range, since the flames that lead up to it may hold a limit.
+// if one is out of range, since the exhausts that lead up to it may hold a limit.
 fn Walk.cross(edit self, known: [Species], setup: Burner, less: Run, more: Run) {
   proved require @is_at(less, known, setup)
   proved require is_run_of(more, known, setup) and less.ratio < more.ratio
@@ -58,11 +56,11 @@ fn Walk.cross(edit self, known: [Species], setup: Burner, less: Run, more: Run) 
   }
 
   more_air = side_of(more) else return
-  if @last_flame is some(less_air) and less_air.has_soot != more_air.has_soot {
+  if @last_solved is some(less_air) and less_air.has_soot != more_air.has_soot {
     @limits.push(SootLimit { less_air, more_air })
   }
 
-  @last_flame = more_air
+  @last_solved = more_air
 }
 
 fn are_alike(one: Run, other: Run) -> Bool {
@@ -98,28 +96,27 @@ spec fn is_run_of(run: Run, known: [Species], setup: Burner) -> Bool {
   identical(run, sweep.run(known, setup, run.ratio))
 }
 
-// Both sides are this burner's flames, and just one has soot.
+// Both sides are this burner's exhausts, and just one has soot.
 pub spec fn is_real(limit: SootLimit, known: [Species], setup: Burner) -> Bool {
-  is_flame(limit.less_air, known, setup)
-    and is_flame(limit.more_air, known, setup)
+  is_exhaust(limit.less_air, known, setup)
+    and is_exhaust(limit.more_air, known, setup)
     and limit.less_air.has_soot != limit.more_air.has_soot
     and limit.less_air.ratio < limit.more_air.ratio
 }
 
-spec fn is_flame(side: Side, known: [Species], setup: Burner) -> Bool {
+spec fn is_exhaust(side: Side, known: [Species], setup: Burner) -> Bool {
   any run: Run {
     is_run_of(run, known, setup) and identical(side_of(run), some(side))
   }
 }
 
-// The sides are a millionth apart, or else there's no flame a millionth inside either of them.
+// The sides are a millionth apart, or else the ratio a millionth inside each of them is unsolved.
 pub spec fn is_narrowest(limit: SootLimit, known: [Species], setup: Burner) -> Bool {
   (less, more) = (limit.less_air.ratio.units, limit.more_air.ratio.units)
-  less + 1 == more
-    or (has_no_flame(less + 1, known, setup) and has_no_flame(more - 1, known, setup))
+  less + 1 == more or (is_unsolved(less + 1, known, setup) and is_unsolved(more - 1, known, setup))
 }
 
-spec fn has_no_flame(millionths: Int, known: [Species], setup: Burner) -> Bool {
+spec fn is_unsolved(millionths: Int, known: [Species], setup: Burner) -> Bool {
   any run: Run {
     is_run_of(run, known, setup) and run.ratio.units == millionths and run.outcome is :unsolved(_)
   }
@@ -134,7 +131,7 @@ pub spec fn are_in_order(limits: [SootLimit]) -> Bool {
   every i in 1..limits.size { limits[i - 1].more_air.ratio <= limits[i].less_air.ratio }
 }
 
-// There's a limit between any two rows' flames of which just one has soot.
+// There's a limit between any two rows' exhausts of which just one has soot.
 pub spec fn has_each_change(limits: [SootLimit], runs: [Run]) -> Bool {
   every j, more in runs {
     every less in runs[..j] {
@@ -153,8 +150,8 @@ pub spec fn has_each_change(limits: [SootLimit], runs: [Run]) -> Bool {
 spec fn Walk.is_at(self, run: Run, known: [Species], setup: Burner) -> Bool {
   is_run_of(run, known, setup)
     and @start <= run.ratio
-    and if @last_flame is some(last) {
-      is_flame(last, known, setup)
+    and if @last_solved is some(last) {
+      is_exhaust(last, known, setup)
         and @start <= last.ratio
         and are_in_order(@limits)
         and (every limit in @limits {
@@ -166,17 +163,17 @@ spec fn Walk.is_at(self, run: Run, known: [Species], setup: Burner) -> Bool {
         and if side_of(run) is some(side) {
           identical(last, side)
         } else {
-          last.ratio < run.ratio and has_no_flame(last.ratio.units + 1, known, setup)
+          last.ratio < run.ratio and is_unsolved(last.ratio.units + 1, known, setup)
         }
     } else {
       side_of(run) is none and @limits.is_empty()
     }
 }
 
-// If the run has a flame, the last flame is like it in soot, or else a limit has been noted since.
+// If the run is solved, the last solved one is like it in soot, or a limit has been noted since.
 spec fn Walk.has_passed(self, run: Run) -> Bool {
   side = side_of(run) else return true
-  @last_flame is some(last)
+  @last_solved is some(last)
     and side.ratio <= last.ratio
     and (side.has_soot == last.has_soot
       or (@limits.last() is some(limit) and side.ratio <= limit.less_air.ratio))

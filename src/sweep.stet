@@ -1,6 +1,6 @@
 // Runs a burner at each air ratio in a range.
 import ./burner { Burner }
-import ./flame { Flame, NoFlame }
+import ./flame { Exhaust, Unsolved }
 import ./furnace { Balance }
 import ./laws
 import ./species { Species }
@@ -11,7 +11,7 @@ pub type Ratio = Decimal(6)
 fn to_float(ratio: Ratio) -> F64 { F64(ratio.units) / 1e6 }
 
 // A burner `heats` if it has a furnace, and otherwise `burns`.
-pub type Outcome = burns(Flame) | heats(Balance) | unsolved(NoFlame)
+pub type Outcome = burns(Exhaust) | heats(Balance) | unsolved(Unsolved)
 pub data Run { ratio: Ratio, air_moles: F64, outcome: Outcome }
 
 // Every row is held in memory, at about 2 KB each.
@@ -69,7 +69,7 @@ fn burn(known: [Species], setup: Burner, air_ratio: F64) -> Outcome {
 }
 
 // The mixture that leaves, whose soot and gases are the row's.
-pub fn Run.exhaust(self) -> read Flame? {
+pub fn Run.exhaust(self) -> read Exhaust? {
   match @outcome {
     :burns(found) => found
     :heats(balance) => balance.exhaust
@@ -87,7 +87,7 @@ pub fn Run.flame_kelvin(self) -> F64? {
 }
 
 // Why the exhaust or the flame is unknown, if either is.
-pub fn Run.reason(self) -> read NoFlame? {
+pub fn Run.reason(self) -> read Unsolved? {
   match @outcome {
     :burns(_) => none
     :heats(balance) => if balance.flame is :unknown(why) { why } else { none }

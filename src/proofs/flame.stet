@@ -10,7 +10,7 @@ proof fn filter_twice(known: [Species], feed: Stream) {
   if known.size > 0 { filter_twice(known[..known.size - 1], feed) }
 }
 
-proof fn names_match(exhaust: Flame, known: [Species], feed: Stream) {
+proof fn names_match(exhaust: Exhaust, known: [Species], feed: Stream) {
   require laws.lists_products(exhaust, known, feed)
   claim every gas in exhaust.gases {
     any one in known {
@@ -47,7 +47,7 @@ spec fn Chemistry.poses(self, problem: Problem, kelvin: F64) -> Bool {
 }
 
 // The exhaust is the mixture, with its gases named.
-spec fn Chemistry.names(self, exhaust: Flame, mixture: Mixture) -> Bool {
+spec fn Chemistry.names(self, exhaust: Exhaust, mixture: Mixture) -> Bool {
   identical(exhaust.soot_moles, mixture.soot_moles)
     and exhaust.gases.size == @gases.size
     and mixture.gas_moles.size == @gases.size
@@ -60,7 +60,7 @@ proof fn atoms_carry_over(
   chemistry: Chemistry,
   problem: Problem,
   mixture: Mixture,
-  exhaust: Flame,
+  exhaust: Exhaust,
 ) {
   require chemistry.poses(problem, exhaust.kelvin), chemistry.names(exhaust, mixture)
   require equilibrium.conserves_atoms(problem, mixture)
@@ -85,7 +85,7 @@ proof fn potentials_carry_over(
   chemistry: Chemistry,
   problem: Problem,
   mixture: Mixture,
-  exhaust: Flame,
+  exhaust: Exhaust,
 ) {
   require chemistry.poses(problem, exhaust.kelvin), chemistry.names(exhaust, mixture)
   require equilibrium.is_lowest(problem, mixture)
