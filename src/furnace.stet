@@ -1,5 +1,5 @@
 // A furnace, which takes heat from the flame until the exhaust leaves at a set temperature.
-import ./flame { Exhaust, Unsolved }
+import ./flame { Cooled, Unsolved }
 import ./heating_value { Percents, Reference }
 import ./inlet { Ingredient, Stream }
 import ./laws
@@ -14,8 +14,7 @@ pub type Furnace { pub readonly exit_kelvin: F64, pub readonly basis: Basis }
 // The temperature with no heat lost.
 pub type FlameKelvin = known(F64) | unknown(Unsolved)
 
-// The heat is in joules, for the whole feed.
-pub data Balance { flame: FlameKelvin, exhaust: Exhaust, heat: F64, percents: Percents? }
+pub data Balance { flame: FlameKelvin, cooled: Cooled, percents: Percents? }
 
 // `elements` are those of both the fuel and the air.
 pub fn Furnace.new(
@@ -44,8 +43,7 @@ pub fn Furnace.balance(self, known: [Species], feed: Stream, bar: F64) -> Balanc
   Balance {
     flame: flame_kelvin(known, feed, bar),
     percents: if @basis is :known(reference) { reference.percents(cooled, feed) } else { none },
-    heat: cooled.heat,
-    exhaust: cooled.exhaust,
+    cooled,
   }
 }
 
@@ -68,19 +66,16 @@ pub spec fn Furnace.is_lawful(
   bar: F64,
 ) -> Bool {
   opaque
-  identical(found.exhaust.kelvin, @exit_kelvin)
+  exhaust = found.cooled.exhaust
+  identical(exhaust.kelvin, @exit_kelvin)
     and laws.is_within_rows(@exit_kelvin, known, laws.elements_in(feed))
-    and laws.is_equilibrium(found.exhaust, known, feed, bar)
-    and laws.gives_heat(found.exhaust, found.heat, known, feed)
+    and laws.is_equilibrium(exhaust, known, feed, bar)
+    and laws.gives_heat(exhaust, found.cooled.heat, known, feed)
     and is_flame_of(found.flame, known, feed, bar)
     and if found.percents is some(percents) {
       @basis is :known(reference)
         and reference.fuel_value > 0.0
-        and reference.is_balanced(
-          percents,
-          flame.Cooled { exhaust: found.exhaust, heat: found.heat },
-          feed,
-        )
+        and reference.is_balanced(percents, found.cooled, feed)
     } else {
       true
     }

@@ -18,7 +18,7 @@ test "a lean exhaust that's cooled to 298.15 K gives up the whole heating value"
 test "there's a balance even if the flame is too hot for the table" {
   found = fire(samples.all(), "O2", 1.0, 1000.0)
   expect found.flame is :unknown(:too_hot(_))
-  expect found.exhaust.kelvin == 1000.0 and found.percents is not none
+  expect found.cooled.exhaust.kelvin == 1000.0 and found.percents is not none
 }
 
 test "there's no balance if the products can't hold the atoms, even if there are no products" {

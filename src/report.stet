@@ -50,7 +50,7 @@ pub fn csv_text(results: Results) -> Text {
     if run.exhaust() is some(found) {
       row.push(run.flame_kelvin()?.to_fixed(3) else "")
       if run.outcome is :heats(balance) {
-        row.append([found.kelvin.to_fixed(3), kilojoules(balance.heat, 3)])
+        row.append([found.kelvin.to_fixed(3), kilojoules(balance.cooled.heat, 3)])
         row.append(percent_cells(balance, 3, unknown: ""))
       }
 
@@ -114,7 +114,7 @@ fn grid(results: Results, shown: [Text]) -> Text {
     if run.exhaust() is some(found) {
       row.push(run.flame_kelvin()?.to_fixed(1) else "?")
       if run.outcome is :heats(balance) {
-        row.push(kilojoules(balance.heat, 1))
+        row.push(kilojoules(balance.cooled.heat, 1))
         row.append(percent_cells(balance, 2, unknown: "?"))
       }
 

@@ -1,4 +1,4 @@
-import ./flame { Amount }
+import ./flame { Amount, Cooled }
 import ./heating_value { Percents }
 import ./samples
 import ./soot_limit { Side }
@@ -101,7 +101,7 @@ test "only a number that rounds to zero loses its minus sign" {
 fn furnace_results() -> Results {
   exhaust = Exhaust { kelvin: 450.0, gases: [Amount { name: "N2", moles: 1.0 }], soot_moles: 0.0 }
   percents = Percents { heat: 101.5, flue: -1.5, unburnt: -1e-9 }
-  whole = Balance { flame: :known(2000.0), exhaust, heat: -0.1, percents }
+  whole = Balance { flame: :known(2000.0), cooled: Cooled { exhaust, heat: -0.1 }, percents }
   partial = Balance { ..whole, flame: :unknown(:not_converged), percents: none }
   known = samples.table_of("O2,gas,298.15,0,205 O2,gas,450,4.5,217 SO2,gas,450,-290,266")
   Results {

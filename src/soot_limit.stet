@@ -1,5 +1,6 @@
 // Finds the air ratios at which soot becomes stable, between the rows of a sweep.
 import ./burner { Burner }
+import ./flame { Cooled }
 import ./furnace { Balance }
 import ./species { Species }
 import ./sweep { Ratio, Run }
@@ -66,7 +67,7 @@ fn Walk.cross(edit self, known: [Species], setup: Burner, less: Run, more: Run) 
 fn are_alike(one: Run, other: Run) -> Bool {
   match one.outcome {
     :burns(found) => other.exhaust()?.has_soot() == found.has_soot()
-    :heats(balance) => other.exhaust()?.has_soot() == balance.exhaust.has_soot()
+    :heats(balance) => other.exhaust()?.has_soot() == balance.cooled.exhaust.has_soot()
     :unsolved(why) => other.outcome is :unsolved(other_why) and other_why == why
   }
 }
@@ -74,7 +75,8 @@ fn are_alike(one: Run, other: Run) -> Bool {
 fn side_of(run: Run) -> Side? {
   claim match run.outcome {
     :unsolved(_) => result is none
-    :burns(found) | :heats(Balance { exhaust: found, .. }) => result is some(side)
+    :burns(found) | :heats(Balance { cooled: Cooled { exhaust: found, .. }, .. }) => result
+        is some(side)
       and side.ratio == run.ratio
       and identical(side.kelvin, found.kelvin)
       and side.has_soot == (found.soot_moles > 0.0)

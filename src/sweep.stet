@@ -72,7 +72,7 @@ fn burn(known: [Species], setup: Burner, air_ratio: F64) -> Outcome {
 pub fn Run.exhaust(self) -> read Exhaust? {
   match @outcome {
     :burns(found) => found
-    :heats(balance) => balance.exhaust
+    :heats(balance) => balance.cooled.exhaust
     :unsolved(_) => none
   }
 }
