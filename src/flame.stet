@@ -115,17 +115,10 @@ pub fn solve(known: [Species], feed: Stream, bar: F64) -> Exhaust {
 
   // The flame's temperature is within the rows of every product that it could have.
   claim if succeeds {
-    every one in known {
-      if one.role != :inlet and products.is_made_of(one, laws.elements_in(feed)) {
-        one.rows[0].kelvin <= result.kelvin <= one.rows[one.rows.size - 1].kelvin
-      }
-    }
+    laws.is_within_rows(result.kelvin, known, laws.elements_in(feed))
   }
 
-  // Every atom that goes in comes out.
-  claim if succeeds { laws.keeps_atoms(result, known, feed) }
-
-  // No other mixture has a lower free energy at that temperature.
+  // Every atom that goes in comes out, and no other mixture has a lower free energy there.
   claim if succeeds { laws.is_equilibrium(result, known, feed, bar) }
 
   // The exhaust holds the same energy as the feed.
