@@ -71,11 +71,7 @@ pub fn Analyzer.fractions(self, exhaust: Exhaust) -> List<F64>? {
   dry_moles = exhaust.gases.filter(gas => not @steam.has(gas.name)).sum(gas => gas.moles)
   if not (dry_moles / exhaust.gas_moles() >= least_dry_share) { return none }
   proof shares_are_within_one(exhaust.gases, @steam)
-  @gases.map(name => {
-    gas = exhaust.gases.first_where(gas => gas.name == name)
-      else panic("an exhaust lists every gas that can form")
-    gas.moles / dry_moles
-  })
+  @gases.map(name => exhaust.moles_of(name) / dry_moles)
 }
 
 // ## What the claims mean

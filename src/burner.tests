@@ -49,7 +49,7 @@ test "an air ratio of 1 turns sulfur into SO2, with no oxygen missing or left ov
     1.0,
   )
   found = flame.solve(known, setup.feed(1.0), 1.0)
-  expect (found.fraction("SO2") * found.gas_moles() - sulfur).abs() < 1e-8
+  expect (found.moles_of("SO2") - sulfur).abs() < 1e-8
   expect found.fraction("O2") < 1e-9
   expect flame.solve(known, setup.feed(0.999999), 1.0) fails Unsolved.no_room_for(_)
 }

@@ -26,11 +26,15 @@ pub data Amount { name: Text, moles: F64 }
 pub fn Exhaust.gas_moles(self) -> F64 { @gases.sum(gas => gas.moles) }
 pub fn Exhaust.has_soot(self) -> Bool { @soot_moles > 0.0 }
 
-// A gas's share of all the gas, by mole. That's 0 for one that was left out.
-pub fn Exhaust.fraction(self, name: Str) -> F64 {
-  gas = @gases.first_where(gas => gas.name == name) else return 0.0
-  gas.moles / @gas_moles()
+// The gas has to be one that can form.
+pub fn Exhaust.moles_of(self, name: Str) -> F64 {
+  gas = @gases.first_where(gas => gas.name == name)
+    else panic("an exhaust lists every gas that can form")
+  gas.moles
 }
+
+// A gas's share of all the gas, by mole.
+pub fn Exhaust.fraction(self, name: Str) -> F64 { @moles_of(name) / @gas_moles() }
 
 // An exhaust that has given up `heat` joules of its feed's energy, or gained them if that's
 // negative.

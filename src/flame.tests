@@ -90,7 +90,7 @@ test "the rows of a product that's left out don't limit the range" {
 }
 
 test "a gas that's left out is none of the exhaust" {
-  expect burn("H2", 1.0).fraction("CO2") == 0.0
+  expect not burn("H2", 1.0).gases.any(gas => gas.name == "CO2")
 }
 
 test "each reason that a row has no flame is put in words" {
