@@ -126,16 +126,15 @@ fn run(options: Options) -> Bool {
   }
 
   if options.csv {
-    for note in report.soot_notes(results) { write_note("soot", note) }
-    if results.furnace is some(fired) { write_note("the furnace", report.furnace_note(fired)) }
+    for note in report.notes(results) { write_note(note) }
   }
 
   results.runs.all(one => one.reason() is none)
 }
 
-fn write_note(topic: Str, note: Str) {
-  if Stderr.write("{note}\n") is :failed(_) {
-    fail Failure.write_failed("the note on {topic} couldn't be written")
+fn write_note(note: report.Note) {
+  if Stderr.write("{note.text}\n") is :failed(_) {
+    fail Failure.write_failed("the note on {note.topic} couldn't be written")
   }
 }
 

@@ -19,17 +19,13 @@ pub data Results {
   analyzer: Analyzer? = none,
 }
 
+// The topic is what a message calls the note, as in "the note on soot".
+pub data Note { topic: Text, text: Text }
+
 pub fn text(results: Results) -> Text {
   (shown, traces) = split_gases(results.runs)
-  var notes = soot_notes(results)
-  if results.furnace is some(fired) { notes.push(furnace_note(fired)) }
-  notes.push("Air and soot are per mole of fuel. Gases are percent of the wet gas, by mole.")
-  if results.analyzer is not none { notes.push("Columns in %dry leave out the steam.") }
-  if not traces.is_empty() {
-    notes.push("Under {least_percent}% in every row: {traces.join(", ")}.")
-  }
-
-  "{grid(results, shown)}\n{notes.join("\n")}\n"
+  footer = notes(results).map(note => note.text) + legend(results, traces)
+  "{grid(results, shown)}\n{footer.join("\n")}\n"
 }
 
 // Has every possible gas, as a mole fraction. A number that isn't known is left blank.
@@ -138,7 +134,30 @@ fn grid(results: Results, shown: [Text]) -> Text {
   lines
 }
 
-pub fn soot_notes(results: Results) -> List<Text> {
+// What the rows don't show. `text` has these in it, and with CSV they're printed separately.
+pub fn notes(results: Results) -> List<Note> {
+  var all = soot_notes(results).map(line => Note { topic: "soot", text: line })
+  if results.furnace is some(fired) {
+    all.push(Note { topic: "the furnace", text: furnace_note(fired) })
+  }
+
+  all
+}
+
+// How to read the grid.
+fn legend(results: Results, traces: [Text]) -> List<Text> {
+  var lines: List<Text> = [
+    "Air and soot are per mole of fuel. Gases are percent of the wet gas, by mole.",
+  ]
+  if results.analyzer is not none { lines.push("Columns in %dry leave out the steam.") }
+  if not traces.is_empty() {
+    lines.push("Under {least_percent}% in every row: {traces.join(", ")}.")
+  }
+
+  lines
+}
+
+fn soot_notes(results: Results) -> List<Text> {
   if results.is_soot_unknown { return ["Soot wasn't considered, since the table has none."] }
   mixtures = if results.furnace is none { "flames" } else { "exhausts" }
   if not results.soot_limits.is_empty() {
@@ -166,7 +185,7 @@ fn limit_note(limit: SootLimit, mixtures: Str) -> Text {
   }
 }
 
-pub fn furnace_note(fired: Furnace) -> Text {
+fn furnace_note(fired: Furnace) -> Text {
   basis = match fired.basis {
     :known(reference) =>
       "The fuel's lower heating value (LHV) is {kilojoules(reference.fuel_value, 1)} kJ/mol."

@@ -142,6 +142,10 @@ test "a furnace's limit that couldn't be narrowed speaks of exhausts" {
     .ends_with(" 0.1 and 2, where some exhausts are unknown.")
 }
 
+test "the notes on soot come before the furnace's, and each has its topic" {
+  expect notes(furnace_results()).map(note => note.topic) == ["soot", "the furnace"]
+}
+
 fn analyzer_of(list: Str) -> Analyzer {
   Analyzer(samples.all(), list, samples.burner_of("H2").elements())
 }
