@@ -4,8 +4,8 @@ import printf
 import unicode
 import ./analyzer { Analyzer }
 import ./flame { Exhaust }
-import ./furnace { Balance, Furnace }
-import ./heating_value
+import ./furnace { Furnace }
+import ./heating_value { Percents }
 import ./soot_limit { SootLimit }
 import ./sweep { Ratio, Run }
 
@@ -19,9 +19,6 @@ pub data Results {
   analyzer: Analyzer? = none,
 }
 
-// The topic is what a message calls the note, as in "the note on soot".
-pub data Note { topic: Text, text: Text }
-
 pub fn text(results: Results) -> Text {
   (shown, traces) = split_gases(results.runs)
   footer = notes(results).map(note => note.text) + legend(results, traces)
@@ -31,43 +28,195 @@ pub fn text(results: Results) -> Text {
 // Has every possible gas, as a mole fraction. A number that isn't known is left blank.
 pub fn csv_text(results: Results) -> Text {
   gases = first_exhaust(results.runs)?.gases.map(gas => gas.name) else List<Text>()
-  var header: List<Text> = ["air_ratio", "air_mol", "status", "T_K"]
-  if results.furnace is not none {
-    header.append(["exit_K", "heat_kJ", "heat_pct", "flue_pct", "unburnt_pct"])
-  }
-
-  header.append(["soot_mol", "gas_mol"] + gases)
-  if results.analyzer is some(reader) { header.append(reader.gases.map(name => "{name}_dry")) }
+  columns = results.columns(gases)
   var out = csv.Writer.for_programs(',', line_ending: :lf)
-  out.write_row(header)
+  out.write_row(columns.map(column => column.csv_name()))
   for run in results.runs {
-    var row: List<Text> = [run.ratio.text().without_trailing_zeros(), scientific(run.air_moles)]
-    row.push(if run.reason() is some(why) { "{why}" } else { "ok" })
-    if run.exhaust() is some(found) {
-      row.push(run.flame_kelvin()?.to_fixed(3) else "")
-      if run.outcome is :heats(balance) {
-        row.append([found.kelvin.to_fixed(3), kilojoules(balance.cooled.heat, 3)])
-        row.append(percent_cells(balance, 3, unknown: ""))
-      }
-
-      soot = if results.is_soot_unknown { "" } else { scientific(found.soot_moles) }
-      row.append([soot, scientific(found.gas_moles())])
-      for name in gases { row.push(scientific(found.fraction(name))) }
-      if results.analyzer?.fractions(found) is some(dry) {
-        row.append(dry.map(fraction => scientific(fraction)))
-      }
-    }
-
-    row.grow_to(header.size, "")
-    out.write_row(row)
+    row = results.row(run)
+    out.write_row(columns.map(column => row.csv_cell(column) else ""))
   }
 
   out.take_text()
 }
 
-fn scientific(value: F64) -> Text { printf.format_double(value, 'e', 6) }
+fn grid(results: Results, shown: [Text]) -> Text {
+  places = results.runs.map(run => places_needed(run.ratio)).max() else 0
+  columns = results.columns(shown).filter(column => column.heading() is not none)
+  headings = columns.filter_map(column => column.heading())
+  var rows = List<List<Text>>()
+  rows.push(headings.map(heading => heading.title))
+  rows.push(headings.map(heading => heading.unit))
+  heading_lines = rows.size
 
-fn kilojoules(joules: F64, places: Int) -> Text { fixed(joules / 1000.0, places) }
+  for run in results.runs {
+    row = results.row(run)
+
+    // With no exhaust, a row stops after its air, where its reason will go.
+    unknown: Text? = if run.exhaust() is none { none } else { "?" }
+    rows.push(columns.filter_map(column => row.grid_cell(column, max(places, 1)) else unknown))
+  }
+
+  // A reason goes in after the table is laid out, or it would widen a column.
+  layout = unicode.format_table(rows, List.filled(columns.size, unicode.Align.right))
+  var lines = ""
+  for index, line in layout.lines() {
+    lines.add(line)
+    if results.runs.get(index - heading_lines)?.reason() is some(why) { lines.add("  {why}") }
+    lines.add("\n")
+  }
+
+  lines
+}
+
+fn first_exhaust(runs: [Run]) -> read Exhaust? {
+  runs.first_where(run => run.exhaust() is not none)?.exhaust()
+}
+
+// Returns the names of the gases that are worth a column, and of the rest.
+fn split_gases(runs: [Run]) -> (List<Text>, List<Text>) {
+  var is_shown = Map<Text, Bool>()
+  for run in runs {
+    found = run.exhaust() else continue
+    for gas in found.gases {
+      edit shown = is_shown.get_or_insert(gas.name, false)
+      shown = shown or percent(found, gas.name) >= least_percent
+    }
+  }
+
+  (
+    is_shown.filter_map((name, shown) => if shown { name } else { none }),
+    is_shown.filter_map((name, shown) => if shown { none } else { name }),
+  )
+}
+
+// ## Columns
+
+type Column =
+  | air_ratio
+  | air_moles
+  | status
+  | flame
+  | exit
+  | heat
+  | heat_percent
+  | flue_percent
+  | unburnt_percent
+  | soot
+  | gas_moles
+  | wet(Text)
+  | dry(Text, Size)  // The number is the gas's place among the analyzer's.
+
+// The columns of both formats, in order. Each of `gases` gets a wet one.
+fn Results.columns(self, gases: [Text]) -> List<Column> {
+  var columns: List<Column> = [:air_ratio, :air_moles, :status, :flame]
+  if @furnace is not none {
+    columns.append([:exit, :heat, :heat_percent, :flue_percent, :unburnt_percent])
+  }
+
+  columns.append([:soot, :gas_moles])
+  for name in gases { columns.push(:wet(name)) }
+  if @analyzer is some(reader) {
+    for place, name in reader.gases { columns.push(:dry(name, place)) }
+  }
+
+  columns
+}
+
+fn Column.csv_name(self) -> Text {
+  match self {
+    :air_ratio => "air_ratio"
+    :air_moles => "air_mol"
+    :status => "status"
+    :flame => "T_K"
+    :exit => "exit_K"
+    :heat => "heat_kJ"
+    :heat_percent => "heat_pct"
+    :flue_percent => "flue_pct"
+    :unburnt_percent => "unburnt_pct"
+    :soot => "soot_mol"
+    :gas_moles => "gas_mol"
+    :wet(name) => name
+    :dry(name, _) => "{name}_dry"
+  }
+}
+
+data Heading { title: Text, unit: Text }
+
+// The grid leaves out a column that has no heading.
+fn Column.heading(self) -> Heading? {
+  match self {
+    :air_ratio => Heading { title: "Air", unit: "ratio" }
+    :air_moles => Heading { title: "Air", unit: "mol" }
+    :flame => Heading { title: "Flame", unit: "K" }
+    :heat => Heading { title: "Heat", unit: "kJ/mol" }
+    :heat_percent => Heading { title: "Heat", unit: "%LHV" }
+    :flue_percent => Heading { title: "Flue", unit: "%LHV" }
+    :unburnt_percent => Heading { title: "Unburnt", unit: "%LHV" }
+    :soot => Heading { title: "Soot", unit: "mol" }
+    :wet(name) => Heading { title: name, unit: "%" }
+    :dry(name, _) => Heading { title: name, unit: "%dry" }
+    :status | :exit | :gas_moles => none
+  }
+}
+
+// ## Cells
+
+// A run and its figures, each of which is none where it isn't known.
+type Row {
+  run: read Run,
+  heat: F64?,
+  percents: Percents?,
+  soot_moles: F64?,
+  dry_fractions: List<F64>?,
+}
+
+fn Results.row(self, run: Run) -> Row {
+  Row {
+    run,
+    heat: run.balance()?.cooled.heat,
+    percents: run.balance()?.percents,
+    soot_moles: if @is_soot_unknown { none } else { run.exhaust()?.soot_moles },
+    dry_fractions: if run.exhaust() is some(found) { @analyzer?.fractions(found) } else { none },
+  }
+}
+
+// Returns none for a number that isn't known.
+fn Row.csv_cell(self, column: Column) -> Text? {
+  match column {
+    :air_ratio => @run.ratio.text().without_trailing_zeros()
+    :air_moles => scientific(@run.air_moles)
+    :status => if @run.reason() is some(why) { "{why}" } else { "ok" }
+    :flame => @run.flame_kelvin()?.to_fixed(3)
+    :exit => @run.exhaust()?.kelvin.to_fixed(3)
+    :heat => kilojoules(try @heat, 3)
+    :heat_percent => fixed(try @percents?.heat, 3)
+    :flue_percent => fixed(try @percents?.flue, 3)
+    :unburnt_percent => fixed(try @percents?.unburnt, 3)
+    :soot => scientific(try @soot_moles)
+    :gas_moles => scientific(try @run.exhaust()?.gas_moles())
+    :wet(name) => scientific(try @run.exhaust()?.fraction(name))
+    :dry(_, place) => scientific((try @dry_fractions)[place])
+  }
+}
+
+// Returns none for a number that isn't known.
+fn Row.grid_cell(self, column: Column, ratio_places: Int) -> Text? {
+  match column {
+    :air_ratio => ratio_text(@run.ratio, ratio_places)
+    :air_moles => @run.air_moles.to_fixed(3)
+    :flame => @run.flame_kelvin()?.to_fixed(1)
+    :heat => kilojoules(try @heat, 1)
+    :heat_percent => fixed(try @percents?.heat, 2)
+    :flue_percent => fixed(try @percents?.flue, 2)
+    :unburnt_percent => fixed(try @percents?.unburnt, 2)
+    :soot => soot_cell(try @soot_moles)
+    :wet(name) => percent(try @run.exhaust(), name).to_fixed(3)
+    :dry(_, place) => (100.0 * (try @dry_fractions)[place]).to_fixed(4)
+    :status | :exit | :gas_moles => panic("the grid has no such column")
+  }
+}
+
+fn scientific(value: F64) -> Text { printf.format_double(value, 'e', 6) }
 
 // A number that rounds to zero has no minus sign.
 fn fixed(value: F64, places: Int) -> Text {
@@ -75,64 +224,33 @@ fn fixed(value: F64, places: Int) -> Text {
   if digits.to_float() == 0.0 { digits.trim_prefix("-") } else { digits }
 }
 
-fn percent_cells(balance: Balance, places: Int, unknown: Str) -> List<Text> {
-  percents = balance.percents else return [unknown, unknown, unknown]
-  [percents.heat, percents.flue, percents.unburnt].map(value => fixed(value, places))
+fn kilojoules(joules: F64, places: Int) -> Text { fixed(joules / 1000.0, places) }
+
+fn percent(found: Exhaust, name: Str) -> F64 { 100.0 * found.fraction(name) }
+
+fn places_needed(ratio: Ratio) -> Int {
+  (_, decimals) = ratio.text().without_trailing_zeros().cut('.')
+  decimals?.size else 0
 }
 
-fn dry_cells(reader: Analyzer, found: Exhaust) -> List<Text> {
-  fractions = reader.fractions(found) else return reader.gases.map(_ => "?")
-  fractions.map(fraction => (100.0 * fraction).to_fixed(4))
+fn ratio_text(ratio: Ratio, places: Int) -> Text {
+  require 1 <= places <= Ratio.places
+
+  rounded = ratio.round(places, :half_up) else panic("no ratio rounds up past the largest")
+  digits = rounded.text()
+  digits.first_bytes(digits.size - (Ratio.places - places))
 }
 
-fn first_exhaust(runs: [Run]) -> read Exhaust? {
-  runs.first_where(run => run.exhaust() is not none)?.exhaust()
+// Stable soot never looks like none.
+fn soot_cell(moles: F64) -> Text {
+  if not (moles > 0.0) { return "-" }
+  if moles < 0.0001 { "<0.0001" } else { moles.to_fixed(4) }
 }
 
-fn grid(results: Results, shown: [Text]) -> Text {
-  places = results.runs.map(run => places_needed(run.ratio)).max() else 0
-  var titles: List<Text> = ["Air", "Air", "Flame"], units: List<Text> = ["ratio", "mol", "K"]
-  if results.furnace is not none {
-    titles.append(["Heat", "Heat", "Flue", "Unburnt"])
-    units.append(["kJ/mol", "%LHV", "%LHV", "%LHV"])
-  }
+// ## Notes
 
-  titles.append(["Soot"] + shown)
-  units.append(["mol"] + shown.map(_ => "%"))
-  if results.analyzer is some(reader) {
-    titles.extend(reader.gases)
-    units.append(reader.gases.map(_ => "%dry"))
-  }
-
-  var rows: List<List<Text>> = [titles, units]
-  for run in results.runs {
-    var row: List<Text> = [ratio_text(run.ratio, max(places, 1)), run.air_moles.to_fixed(3)]
-    if run.exhaust() is some(found) {
-      row.push(run.flame_kelvin()?.to_fixed(1) else "?")
-      if run.outcome is :heats(balance) {
-        row.push(kilojoules(balance.cooled.heat, 1))
-        row.append(percent_cells(balance, 2, unknown: "?"))
-      }
-
-      row.push(if results.is_soot_unknown { "?" } else { soot_cell(found) })
-      for name in shown { row.push(percent(found, name).to_fixed(3)) }
-      if results.analyzer is some(reader) { row.append(dry_cells(reader, found)) }
-    }
-
-    rows.push(row)
-  }
-
-  // A reason goes in after the table is laid out, or it would widen a column.
-  layout = unicode.format_table(rows, List.filled(rows[0].size, unicode.Align.right))
-  var lines = ""
-  for index, line in layout.lines() {
-    lines.add(line)
-    if results.runs.get(index - 2)?.reason() is some(why) { lines.add("  {why}") }
-    lines.add("\n")
-  }
-
-  lines
-}
+// The topic is what a message calls the note, as in "the note on soot".
+pub data Note { topic: Text, text: Text }
 
 // What the rows don't show. `text` has these in it, and with CSV they're printed separately.
 pub fn notes(results: Results) -> List<Note> {
@@ -193,42 +311,4 @@ fn furnace_note(fired: Furnace) -> Text {
   }
 
   "The exhaust leaves at {fired.exit_kelvin.to_fixed(1)} K. {basis}"
-}
-
-// Returns the names of the gases that are worth a column, and of the rest.
-fn split_gases(runs: [Run]) -> (List<Text>, List<Text>) {
-  var is_shown = Map<Text, Bool>()
-  for run in runs {
-    found = run.exhaust() else continue
-    for gas in found.gases {
-      edit shown = is_shown.get_or_insert(gas.name, false)
-      shown = shown or percent(found, gas.name) >= least_percent
-    }
-  }
-
-  (
-    is_shown.filter_map((name, shown) => if shown { name } else { none }),
-    is_shown.filter_map((name, shown) => if shown { none } else { name }),
-  )
-}
-
-fn percent(found: Exhaust, name: Str) -> F64 { 100.0 * found.fraction(name) }
-
-fn places_needed(ratio: Ratio) -> Int {
-  (_, decimals) = ratio.text().without_trailing_zeros().cut('.')
-  decimals?.size else 0
-}
-
-fn ratio_text(ratio: Ratio, places: Int) -> Text {
-  require 1 <= places <= Ratio.places
-
-  rounded = ratio.round(places, :half_up) else panic("no ratio rounds up past the largest")
-  digits = rounded.text()
-  digits.first_bytes(digits.size - (Ratio.places - places))
-}
-
-// Stable soot never looks like none.
-fn soot_cell(found: Exhaust) -> Text {
-  if not found.has_soot() { return "-" }
-  if found.soot_moles < 0.0001 { "<0.0001" } else { found.soot_moles.to_fixed(4) }
 }

@@ -1,16 +1,11 @@
 import ./flame { Amount, Cooled }
-import ./heating_value { Percents }
+import ./furnace { Balance }
 import ./samples
 import ./soot_limit { Side }
 import ./sweep { Outcome }
 
 test "a trace of soot doesn't look like none" {
-  cells = [0.0, 1e-9, 0.00009, 0.0001, 0.25].map(soot_moles => soot_cell(Exhaust {
-    kelvin: 900.0,
-    gases: [],
-    soot_moles,
-  }))
-
+  cells = [0.0, 1e-9, 0.00009, 0.0001, 0.25].map(moles => soot_cell(moles))
   expect cells == ["-", "<0.0001", "<0.0001", "0.0001", "0.2500"]
 }
 

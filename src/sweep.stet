@@ -77,6 +77,11 @@ pub fn Run.exhaust(self) -> read Exhaust? {
   }
 }
 
+// Where the heat went, if the burner has a furnace and its exhaust is known.
+pub fn Run.balance(self) -> read Balance? {
+  if @outcome is :heats(balance) { balance } else { none }
+}
+
 // The temperature with no heat lost.
 pub fn Run.flame_kelvin(self) -> F64? {
   match @outcome {
