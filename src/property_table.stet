@@ -24,7 +24,7 @@ pub fn parse(text: Str) -> List<Species> {
   // Steam and CO2 have about their well-known enthalpies at room temperature.
   claim if succeeds {
     every one in result {
-      every row in one.rows { is_on_scale(one, row) }
+      every row in one.rows { fits_known_enthalpy(one, row) }
     }
   }
 
@@ -47,36 +47,6 @@ pub fn parse(text: Str) -> List<Species> {
 
   if by_name.is_empty() { fail BadTable { message: "there are no rows" } }
   by_name.values()
-}
-
-// The species has the atoms that its name spells, its temperatures rise, and only carbon is soot.
-pub spec fn is_sound(one: Species) -> Bool {
-  (parse_name(one.name) returns spelled and identical(spelled, one.formula))
-    and (every i in 1..one.rows.size { one.rows[i - 1].kelvin < one.rows[i].kelvin })
-    and (one.role != :soot or one.name == "C(s)")
-}
-
-pub spec fn is_on_scale(one: Species, row: Row) -> Bool {
-  joules = row.properties.enthalpy
-  not (270.0 <= row.kelvin <= 320.0)
-    or ((not laws.is_gas(one, "H", 2, oxygen: 1) or -247e3 <= joules <= -237e3)
-      and (not laws.is_gas(one, "C", 1, oxygen: 2) or -399e3 <= joules <= -389e3))
-}
-
-pub spec fn is_tagged_twin(one: Species, other: Species) -> Bool {
-  one.role == :gas and other.role == :gas and one.name.bytes == other.name.bytes + "(g)".bytes
-}
-
-spec fn has_no_twins(by_name: Map<Text, Species>) -> Bool {
-  every _, one in by_name {
-    every _, other in by_name { not is_tagged_twin(one, other) }
-  }
-}
-
-spec fn are_on_scale(by_name: Map<Text, Species>) -> Bool {
-  every _, one in by_name {
-    every row in one.rows { is_on_scale(one, row) }
-  }
 }
 
 // Reads a species' name, which is its formula and then perhaps a tag for its phase.
@@ -111,20 +81,20 @@ fn refuse(message: Str) -> never { fail BadTable { message } }
 
 fn add_line(edit by_name: Map<Text, Species>, line: Line) {
   proved require every name, one in by_name { one.name == name and is_sound(one) }
-  proved require has_no_twins(by_name), are_on_scale(by_name)
+  proved require has_no_twins(by_name), fit_known_enthalpies(by_name)
   claim if succeeds {
     every name, one in by_name { one.name == name and is_sound(one) }
   }
 
   claim if succeeds { has_no_twins(by_name) }
-  claim if succeeds { are_on_scale(by_name) }
+  claim if succeeds { fit_known_enthalpies(by_name) }
 
   row = read_row(line)
   if edit by_name.get(line.name) is some(known) {
     if line.role != known.role { refuse("its earlier rows have the role {known.role.name}") }
-    check_scale(known, row)
+    check_known_enthalpy(known, row)
     check_step(known.rows[known.rows.size - 1], row, line.role)
-    if line.role != :inlet { check_units(known.rows, row) }
+    if line.role != :inlet { check_rise_together(known.rows, row) }
     known.rows.push(row)
     return
   }
@@ -142,7 +112,7 @@ fn add_line(edit by_name: Map<Text, Species>, line: Line) {
   }
 
   added = Species { name: line.name, formula: atoms, role: line.role, rows: [row] }
-  check_scale(added, row)
+  check_known_enthalpy(added, row)
   by_name[line.name] = added
 }
 
@@ -161,16 +131,16 @@ fn read_row(line: Line) -> Row {
 
 // Steam's and CO2's enthalpies at room temperature are well known, so they show up a table that's
 // all in other units, or measured from another zero.
-fn check_scale(one: Species, row: Row) {
-  claim succeeds == is_on_scale(one, row)
+fn check_known_enthalpy(one: Species, row: Row) {
+  claim succeeds == fits_known_enthalpy(one, row)
 
   if not (270.0 <= row.kelvin <= 320.0) { return }
-  if MainProduct.steam.matches(one) { check_enthalpy(row, -247.0, -237.0) }
-  if MainProduct.carbon_dioxide.matches(one) { check_enthalpy(row, -399.0, -389.0) }
+  if MainProduct.steam.matches(one) { check_enthalpy_within(row, -247.0, -237.0) }
+  if MainProduct.carbon_dioxide.matches(one) { check_enthalpy_within(row, -399.0, -389.0) }
 }
 
 // The limits are in kJ/mol.
-fn check_enthalpy(row: Row, least: F64, most: F64) {
+fn check_enthalpy_within(row: Row, least: F64, most: F64) {
   if not (least * 1000.0 <= row.properties.enthalpy <= most * 1000.0) {
     refuse(
       "from 270 to 320 K, its enthalpy has to be from {least} to {most}: "
@@ -192,9 +162,10 @@ fn check_step(before: Row, row: Row, role: Role) {
 }
 
 // As dH = T dS, the heat between two rows over the gain in entropy lies between their temperatures.
-// The factor of 2 and the 500 J/mol leave room for coarse rounding. That would hide anything
-// between close rows, so this looks 1, 2, 4 and so on rows back.
-fn check_units(earlier: [Row], row: Row) {
+// That shows up a table with just one of the two in other units. The factor of 2 and the 500 J/mol
+// leave room for coarse rounding. That would hide anything between close rows, so this looks 1, 2,
+// 4 and so on rows back.
+fn check_rise_together(earlier: [Row], row: Row) {
   var back = 1
   while back <= earlier.size {
     before = earlier[earlier.size - back]
@@ -205,5 +176,37 @@ fn check_units(earlier: [Row], row: Row) {
     }
 
     back *= 2
+  }
+}
+
+// ## What the claims mean
+
+// The species has the atoms that its name spells, its temperatures rise, and only carbon is soot.
+pub spec fn is_sound(one: Species) -> Bool {
+  (parse_name(one.name) returns spelled and identical(spelled, one.formula))
+    and (every i in 1..one.rows.size { one.rows[i - 1].kelvin < one.rows[i].kelvin })
+    and (one.role != :soot or one.name == "C(s)")
+}
+
+pub spec fn fits_known_enthalpy(one: Species, row: Row) -> Bool {
+  joules = row.properties.enthalpy
+  not (270.0 <= row.kelvin <= 320.0)
+    or ((not laws.is_gas(one, "H", 2, oxygen: 1) or -247e3 <= joules <= -237e3)
+      and (not laws.is_gas(one, "C", 1, oxygen: 2) or -399e3 <= joules <= -389e3))
+}
+
+pub spec fn is_tagged_twin(one: Species, other: Species) -> Bool {
+  one.role == :gas and other.role == :gas and one.name.bytes == other.name.bytes + "(g)".bytes
+}
+
+spec fn has_no_twins(by_name: Map<Text, Species>) -> Bool {
+  every _, one in by_name {
+    every _, other in by_name { not is_tagged_twin(one, other) }
+  }
+}
+
+spec fn fit_known_enthalpies(by_name: Map<Text, Species>) -> Bool {
+  every _, one in by_name {
+    every row in one.rows { fits_known_enthalpy(one, row) }
   }
 }

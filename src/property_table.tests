@@ -129,7 +129,9 @@ test "however close the rows are, just the right units pass" (
   }
 }
 
-fn is_off_scale(rows: Str) -> Bool { refusal(rows).ends_with("enthalpy of formation at 298.15 K") }
+fn has_wrong_enthalpy(rows: Str) -> Bool {
+  refusal(rows).ends_with("enthalpy of formation at 298.15 K")
+}
 
 test "steam and CO2 have a range of enthalpies from 270 to 320 K, with all ends included" {
   (name, least, most) = each(
@@ -140,7 +142,7 @@ test "steam and CO2 have a range of enthalpies from 270 to 320 K, with all ends 
   )
   (kelvin, outside) = (each(270.0, 298.15, 320.0), each(least - 1e-13, most + 1e-13, 0.0))
   expect refusal("{name},gas,{kelvin},{each(least, most)},200") == "accepted"
-  expect is_off_scale("{name},gas,{kelvin},{outside},200")
+  expect has_wrong_enthalpy("{name},gas,{kelvin},{outside},200")
   expect refusal("{name},gas,{each(269.999, 320.001)},{outside},200") == "accepted"
 }
 
@@ -152,5 +154,5 @@ test "an inlet, or a gas other than steam and CO2, may have any enthalpy at room
 test "the first row of steam or CO2 with a wrong enthalpy is named, even if it's also out of step" {
   rows = "CO2,gas,250,-395.2,207.4\nH2O,gas,280,-242.4,186.7\n\n"
     + "H2O,gas,300,{each(-57.8, -2418.0)},189\nCO2,gas,300,-94,214"
-  expect is_off_scale(rows) and refusal(rows).starts_with("line 5: H2O: ")
+  expect has_wrong_enthalpy(rows) and refusal(rows).starts_with("line 5: H2O: ")
 }

@@ -132,7 +132,7 @@ test "a furnace that burns sulfur is refused if the table has no SO2" with scena
   })
 }
 
-fn off_scale(line: Str, range: Str) -> CommandResult {
+fn wrong_enthalpy(line: Str, range: Str) -> CommandResult {
   refused(
     "given: {line}: from 270 to 320 K, its enthalpy has to be from {range}: "
       + "enthalpies are in kJ/mol and include the enthalpy of formation at 298.15 K"
@@ -142,7 +142,8 @@ fn off_scale(line: Str, range: Str) -> CommandResult {
 test "a table in calories is refused" with scenarios {
   rows = with_numbers((_, enthalpy, entropy) => (enthalpy / 4.184, entropy / 4.184))
   with_tool(() => {
-    expect run_on(rows, "--fuel CH4 --from 1 --to 1") == off_scale("line 14: CO2", "-399 to -389")
+    expect run_on(rows, "--fuel CH4 --from 1 --to 1")
+      == wrong_enthalpy("line 14: CO2", "-399 to -389")
   })
 }
 
@@ -150,6 +151,6 @@ test "a table is refused if its steam is measured from another zero, even if no 
     with scenarios {
   with_tool(() => {
     expect run_on(with_steam_raised(4.925), "--fuel CO --from 1 --to 1")
-      == off_scale("line 20: H2O", "-247 to -237")
+      == wrong_enthalpy("line 20: H2O", "-247 to -237")
   })
 }
