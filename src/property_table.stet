@@ -91,29 +91,28 @@ fn add_line(edit by_name: Map<Text, Species>, line: Line) {
 
   row = read_row(line)
   if edit by_name.get(line.name) is some(known) {
-    if line.role != known.role { refuse("its earlier rows have the role {known.role.name}") }
-    check_known_enthalpy(known, row)
-    check_step(known.rows[known.rows.size - 1], row, line.role)
-    if line.role != :inlet { check_rise_together(known.rows, row) }
-    known.rows.push(row)
-    return
+    extend_species(edit known, line.role, row)
+  } else {
+    by_name[line.name] = start_species(by_name, line, row)
   }
+}
 
+fn start_species(by_name: Map<Text, Species>, line: Line, row: Row) -> Species {
   atoms = parse_name(line.name) catch e { refuse("{e}") }
-  if line.role == :gas and (line.name.ends_with("(l)") or line.name.ends_with("(s)")) {
-    refuse("a liquid or a solid can't have the role gas")
-  }
+  check_role(line.name, line.role)
+  if line.role == :gas { check_no_twin(by_name, line.name) }
 
-  if line.role == :soot and line.name != "C(s)" { refuse("only C(s) can have the role soot") }
-  if line.role == :gas {
-    for twin in ["{line.name}(g)", "{line.name.trim_suffix("(g)")}"] {
-      if by_name.get(twin)?.role == :gas { refuse("this gas is already in the table as {twin}") }
-    }
-  }
+  started = Species { name: line.name, formula: atoms, role: line.role, rows: [row] }
+  check_known_enthalpy(started, row)
+  started
+}
 
-  added = Species { name: line.name, formula: atoms, role: line.role, rows: [row] }
-  check_known_enthalpy(added, row)
-  by_name[line.name] = added
+fn extend_species(edit known: Species, role: Role, row: Row) {
+  if role != known.role { refuse("its earlier rows have the role {known.role.name}") }
+  check_known_enthalpy(known, row)
+  check_step(known.rows[known.rows.size - 1], row, role)
+  if role != :inlet { check_rise_together(known.rows, row) }
+  known.rows.push(row)
 }
 
 fn read_row(line: Line) -> Row {
@@ -127,6 +126,21 @@ fn read_row(line: Line) -> Row {
 
   if not (line.kelvin > 0.0) { refuse("the temperature has to be above 0 K") }
   Row { kelvin: line.kelvin, properties }
+}
+
+fn check_role(name: Str, role: Role) {
+  if role == :gas and (name.ends_with("(l)") or name.ends_with("(s)")) {
+    refuse("a liquid or a solid can't have the role gas")
+  }
+
+  if role == :soot and name != "C(s)" { refuse("only C(s) can have the role soot") }
+}
+
+// Checks that a new gas isn't in the table already, with or without the tag (g).
+fn check_no_twin(by_name: Map<Text, Species>, name: Str) {
+  for twin in ["{name}(g)", "{name.trim_suffix("(g)")}"] {
+    if by_name.get(twin)?.role == :gas { refuse("this gas is already in the table as {twin}") }
+  }
 }
 
 // Steam's and CO2's enthalpies at room temperature are well known, so they show up a table that's
