@@ -20,7 +20,7 @@ fn refuse(message: Str) -> never { fail BadGas { message } }
 
 // `list` names the gases that it reads, as in "O2, CO2". It leaves out any that can't form from the
 // supplied `elements`, so that one list serves every fuel.
-pub fn Analyzer.new(known: [Species], list: Str, elements: Set<Text>) -> Analyzer {
+pub fn Analyzer.new(known: [Species], list: Str, elements: [Text]) -> Analyzer {
   spec names = read_names(list)
   claim succeeds
     == (names.all_distinct(name => name) and every name in names { is_dry_gas(known, name) })
@@ -86,7 +86,7 @@ spec fn is_dry_gas(known: [Species], name: Text) -> Bool {
     and not names_steam(known, name)
 }
 
-spec fn can_form(known: [Species], name: Text, elements: Set<Text>) -> Bool {
+spec fn can_form(known: [Species], name: Text, elements: [Text]) -> Bool {
   any one in known {
     one.name == name and one.role != :inlet and products.is_made_of(one, elements)
   }

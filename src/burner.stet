@@ -49,24 +49,31 @@ pub fn Burner.air_moles(self, air_ratio: F64) -> F64 {
 // One mole of fuel with its air.
 pub fn Burner.feed(self, air_ratio: F64) -> Stream {
   claim inlet.is_mix(result, @fuel, @air, @air_moles(air_ratio))
+  claim every known: List<Species> {
+    if @has_main_products(known) { laws.has_main_products(known, result.atoms.keys()) }
+  }
 
   var feed = copy @fuel
   feed.add(@air, @air_moles(air_ratio))
   feed
 }
 
-// The elements that are supplied, which are the same at every air ratio.
-pub fn Burner.elements(self) -> Set<Text> {
+// The symbols of the supplied elements, which are the same at every air ratio.
+pub fn Burner.elements(self) -> List<Text> {
+  claim every symbol: Text {
+    result.has(symbol) == (@fuel.atoms.has(symbol) or @air.atoms.has(symbol))
+  }
+
   claim every air_ratio: F64 {
     every symbol: Text { result.has(symbol) == @feed(air_ratio).atoms.has(symbol) }
   }
 
-  @fuel.elements().union(@air.elements())
+  @fuel.atoms.keys() + @air.atoms.keys().filter(symbol => not @fuel.atoms.has(symbol))
 }
 
 // ## What the claims mean
 
 pub spec fn Burner.has_main_products(self, known: [Species]) -> Bool {
-  laws.has_main_products(known, laws.elements_in(@fuel))
-    and laws.has_main_products(known, laws.elements_in(@air))
+  laws.has_main_products(known, @fuel.atoms.keys())
+    and laws.has_main_products(known, @air.atoms.keys())
 }

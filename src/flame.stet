@@ -83,7 +83,7 @@ type Chemistry {
 fn Chemistry.new(known: [Species], feed: Stream, bar: F64, possible: [Species]) -> Chemistry {
   proved require identical(
     possible,
-    known.filter(one => one.role != :inlet and products.is_made_of(one, laws.elements_in(feed))),
+    known.filter(one => one.role != :inlet and products.is_made_of(one, feed.atoms.keys())),
   )
 
   proof filter_twice(known, feed)
@@ -104,23 +104,21 @@ pub fn solve(known: [Species], feed: Stream, bar: F64) -> Exhaust {
   claim if succeeds {
     every gas in result.gases {
       any one in known {
-        one.name == gas.name and products.is_made_of(one, laws.elements_in(feed))
+        one.name == gas.name and products.is_made_of(one, feed.atoms.keys())
       }
     }
   }
 
   claim if succeeds {
     every one in known {
-      if one.role == :gas and products.is_made_of(one, laws.elements_in(feed)) {
+      if one.role == :gas and products.is_made_of(one, feed.atoms.keys()) {
         any gas in result.gases { gas.name == one.name }
       }
     }
   }
 
   // The flame's temperature is within the rows of every product that it could have.
-  claim if succeeds {
-    laws.is_within_rows(result.kelvin, known, laws.elements_in(feed))
-  }
+  claim if succeeds { laws.is_within_rows(result.kelvin, known, feed.atoms.keys()) }
 
   // Every atom that goes in comes out, and no other mixture has a lower free energy there.
   claim if succeeds { laws.is_equilibrium(result, known, feed, bar) }
@@ -143,7 +141,7 @@ pub fn solve(known: [Species], feed: Stream, bar: F64) -> Exhaust {
       and end.kelvin < start.kelvin
   }
 
-  possible = products.possible(known, feed.elements())
+  possible = products.possible(known, feed.atoms.keys())
   chemistry = Chemistry(known, feed, bar, possible)
   chemistry.check_room(possible)
   (start, end) = products.shared_range(possible)
@@ -161,7 +159,7 @@ pub fn solve(known: [Species], feed: Stream, bar: F64) -> Exhaust {
 // The equilibrium at this temperature, and the heat that has to leave for the feed to end there.
 pub fn solve_at(known: [Species], feed: Stream, bar: F64, kelvin: F64) -> Cooled {
   claim if succeeds { identical(result.exhaust.kelvin, kelvin) }
-  claim if succeeds { laws.is_within_rows(kelvin, known, laws.elements_in(feed)) }
+  claim if succeeds { laws.is_within_rows(kelvin, known, feed.atoms.keys()) }
 
   // As in a flame, just the possible gases are listed, atoms are kept and free energy is lowest.
   claim if succeeds { laws.is_equilibrium(result.exhaust, known, feed, bar) }
@@ -169,7 +167,7 @@ pub fn solve_at(known: [Species], feed: Stream, bar: F64, kelvin: F64) -> Cooled
   // The exhaust holds the feed's energy, less the heat.
   claim if succeeds { laws.gives_heat(result.exhaust, result.heat, known, feed) }
 
-  possible = products.possible(known, feed.elements())
+  possible = products.possible(known, feed.atoms.keys())
   chemistry = Chemistry(known, feed, bar, possible)
   chemistry.check_room(possible)
   check_range(possible, kelvin)

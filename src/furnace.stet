@@ -20,7 +20,7 @@ pub data Balance { flame: FlameKelvin, cooled: Cooled, percents: Percents? }
 pub fn Furnace.new(
   known: [Species],
   fuel: [Ingredient],
-  elements: Set<Text>,
+  elements: [Text],
   exit_kelvin: F64,
 ) -> Furnace {
   proved require laws.has_main_products(known, elements)
@@ -68,7 +68,7 @@ pub spec fn Furnace.is_lawful(
   opaque
   exhaust = found.cooled.exhaust
   identical(exhaust.kelvin, @exit_kelvin)
-    and laws.is_within_rows(@exit_kelvin, known, laws.elements_in(feed))
+    and laws.is_within_rows(@exit_kelvin, known, feed.atoms.keys())
     and laws.is_equilibrium(exhaust, known, feed, bar)
     and laws.gives_heat(exhaust, found.cooled.heat, known, feed)
     and is_flame_of(found.flame, known, feed, bar)

@@ -5,7 +5,7 @@ import ./samples
 fn fire(known: [Species], air: Str, air_ratio: F64, exit_kelvin: F64) -> Balance {
   (whole, feed) = (samples.all(), samples.burner_of("CH4", air).feed(air_ratio))
   fuel = inlet.read_blend(whole, "CH4", 298.15).ingredients
-  Furnace(whole, fuel, feed.elements(), exit_kelvin).balance(known, feed, 100.0)
+  Furnace(whole, fuel, feed.atoms.keys(), exit_kelvin).balance(known, feed, 100.0)
 }
 
 test "a lean exhaust that's cooled to 298.15 K gives up the whole heating value" {

@@ -28,7 +28,7 @@ pub type Reference {
 pub data Percents { heat: F64, flue: F64, unburnt: F64 }
 
 // `elements` are those of both the fuel and the air.
-pub fn Reference.new(known: [Species], fuel: [Ingredient], elements: Set<Text>) -> Reference {
+pub fn Reference.new(known: [Species], fuel: [Ingredient], elements: [Text]) -> Reference {
   proved require laws.has_main_products(known, elements)
 
   possible = products.possible(known, elements)

@@ -25,13 +25,6 @@ pub data BadInlet { message: Text }
 
 fn refuse(message: Str) -> never { fail BadInlet { message } }
 
-// The symbols of the elements that it has.
-pub fn Stream.elements(self) -> Set<Text> {
-  claim every symbol: Text { result.has(symbol) == @atoms.has(symbol) }
-
-  Set.of(@atoms.keys())
-}
-
 // Mixes in `moles` of a stream that's given per mole. An element keeps its entry even if its amount
 // rounds to 0, or its products would be left out with no word said.
 pub fn Stream.add(edit self, other: Stream, moles: F64) {

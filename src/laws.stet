@@ -7,19 +7,17 @@ import ./inlet { Stream }
 import ./products { Limit }
 import ./species { Properties, Species }
 
-pub spec fn elements_in(feed: Stream) -> Set<Text> { Set.of(feed.atoms.keys()) }
-
 // The gases that this feed could form, in the table's order.
 pub spec fn gases_for(known: [Species], feed: Stream) -> [Species] {
-  known.filter(one => one.role == :gas and products.is_made_of(one, elements_in(feed)))
+  known.filter(one => one.role == :gas and products.is_made_of(one, feed.atoms.keys()))
 }
 
 pub spec fn soot_for(known: [Species], feed: Stream) -> Species? {
-  known.first_where(one => one.role == :soot and products.is_made_of(one, elements_in(feed)))
+  known.first_where(one => one.role == :soot and products.is_made_of(one, feed.atoms.keys()))
 }
 
 // Each of C, H, N, O and S that's supplied has its main product among the table's gases.
-pub spec fn has_main_products(known: [Species], elements: Set<Text>) -> Bool {
+pub spec fn has_main_products(known: [Species], elements: [Text]) -> Bool {
   (not elements.has("C") or any one in known { is_gas(one, "C", 1, oxygen: 2) })
     and (not elements.has("H") or any one in known { is_gas(one, "H", 2, oxygen: 1) })
     and (not elements.has("N") or any one in known { is_gas(one, "N", 2, oxygen: 0) })
@@ -95,7 +93,7 @@ pub spec fn gives_heat(exhaust: Exhaust, heat: F64, known: [Species], feed: Stre
 }
 
 // The temperature is within the rows of every product that these elements could form.
-pub spec fn is_within_rows(kelvin: F64, known: [Species], elements: Set<Text>) -> Bool {
+pub spec fn is_within_rows(kelvin: F64, known: [Species], elements: [Text]) -> Bool {
   every one in known {
     if one.role != :inlet and products.is_made_of(one, elements) {
       one.rows[0].kelvin <= kelvin <= one.rows[one.rows.size - 1].kelvin
@@ -181,7 +179,7 @@ pub spec fn is_first_row(start: Limit, known: [Species], feed: Stream) -> Bool {
   opaque
   any one in known {
     one.role != :inlet
-      and products.is_made_of(one, elements_in(feed))
+      and products.is_made_of(one, feed.atoms.keys())
       and products.starts_at(one, start)
   }
 }
@@ -190,7 +188,7 @@ pub spec fn is_last_row(end: Limit, known: [Species], feed: Stream) -> Bool {
   opaque
   any one in known {
     one.role != :inlet
-      and products.is_made_of(one, elements_in(feed))
+      and products.is_made_of(one, feed.atoms.keys())
       and products.ends_at(one, end)
   }
 }

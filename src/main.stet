@@ -15,11 +15,9 @@ import ./species { Species }
 import ./sweep { Ratio }
 
 // No flame or exhaust is worked out from a table that lacks a supplied element's main product.
-claim before flame.solve(known, feed, _) { laws.has_main_products(known, laws.elements_in(feed)) }
+claim before flame.solve(known, feed, _) { laws.has_main_products(known, feed.atoms.keys()) }
 
-claim before flame.solve_at(known, feed, _, _) {
-  laws.has_main_products(known, laws.elements_in(feed))
-}
+claim before flame.solve_at(known, feed, _, _) { laws.has_main_products(known, feed.atoms.keys()) }
 
 type Positive = F64 where 0.0 < it and it.is_finite(), "has to be a number above 0"
 type AirRatio = Ratio where it > 0, "has to be above 0"

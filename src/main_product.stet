@@ -31,7 +31,7 @@ pub fn MainProduct.find(self, known: [Species]) -> read Species? {
 }
 
 // Returns the first of them whose element is supplied, but that isn't in the table.
-pub fn first_missing(known: [Species], elements: Set<Text>) -> MainProduct? {
+pub fn first_missing(known: [Species], elements: [Text]) -> MainProduct? {
   claim (result is none) == laws.has_main_products(known, elements)
 
   MainProduct.all.first_where(

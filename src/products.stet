@@ -2,7 +2,7 @@
 import ./species { Species }
 
 // Returns the gases and soot whose elements are all supplied, in the table's order.
-pub fn possible(known: [Species], elements: Set<Text>) -> List<Species> {
+pub fn possible(known: [Species], elements: [Text]) -> List<Species> {
   claim identical(result, known.filter(one => one.role != :inlet and is_made_of(one, elements)))
   claim every one in result { is_made_of(one, elements) and one.role != :inlet }
   claim every one in result {
@@ -20,7 +20,7 @@ pub fn possible(known: [Species], elements: Set<Text>) -> List<Species> {
   )
 }
 
-pub spec fn is_made_of(one: Species, elements: Set<Text>) -> Bool {
+pub spec fn is_made_of(one: Species, elements: [Text]) -> Bool {
   every symbol, _ in one.formula.atoms { elements.has(symbol) }
 }
 

@@ -138,6 +138,13 @@ fn check_role(name: Str, role: Role) {
 
 // Checks that a new gas isn't in the table already, with or without the tag (g).
 fn check_no_twin(by_name: Map<Text, Species>, name: Str) {
+  claim if succeeds {
+    every listed, one in by_name {
+      one.role != :gas
+        or (listed.bytes != name.bytes + "(g)".bytes and name.bytes != listed.bytes + "(g)".bytes)
+    }
+  }
+
   for twin in ["{name}(g)", "{name.trim_suffix("(g)")}"] {
     if by_name.get(twin)?.role == :gas { refuse("this gas is already in the table as {twin}") }
   }

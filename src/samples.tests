@@ -39,7 +39,7 @@ pub fn table_listing(species: Str) -> List<Species> {
 }
 
 // The symbols are separated by spaces.
-pub fn elements(symbols: Str) -> Set<Text> { Set.of(symbols.words().map(symbol => "{symbol}")) }
+pub fn elements(symbols: Str) -> List<Text> { symbols.words().map(symbol => "{symbol}") }
 
 // A burner at 1 atm, with both inlets at 25 °C.
 pub fn burner_of(fuel: Str, air: Str = "O2:21,N2:79") -> Burner {

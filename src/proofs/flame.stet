@@ -4,7 +4,7 @@ part of flame
 
 proof fn filter_twice(known: [Species], feed: Stream) {
   spec possible =
-    known.filter(one => one.role != :inlet and products.is_made_of(one, laws.elements_in(feed)))
+    known.filter(one => one.role != :inlet and products.is_made_of(one, feed.atoms.keys()))
   claim identical(possible.filter(one => one.role == :gas), laws.gases_for(known, feed))
 
   if known.size > 0 { filter_twice(known[..known.size - 1], feed) }
@@ -14,12 +14,12 @@ proof fn names_match(exhaust: Exhaust, known: [Species], feed: Stream) {
   require laws.lists_products(exhaust, known, feed)
   claim every gas in exhaust.gases {
     any one in known {
-      one.name == gas.name and products.is_made_of(one, laws.elements_in(feed))
+      one.name == gas.name and products.is_made_of(one, feed.atoms.keys())
     }
   }
 
   claim every one in known {
-    if one.role == :gas and products.is_made_of(one, laws.elements_in(feed)) {
+    if one.role == :gas and products.is_made_of(one, feed.atoms.keys()) {
       any gas in exhaust.gases { gas.name == one.name }
     }
   }
