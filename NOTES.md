@@ -26,8 +26,7 @@ Formulas and inlets:
 - The inlets' enthalpies come from the same table as the products'. One row is enough for a fuel
   that always enters at one temperature.
 - In a blend, 0 counts as a number, so `CH4,H2:0` is refused.
-- An air ratio of 1 has the oxygen to make CO2, H2O and SO2. Other elements count as needing none,
-  though they still react.
+- An air ratio of 1 has just the oxygen to make CO2, H2O and SO2. Other elements still react.
 - A fuel that needs no oxygen, or air with none to spare, is refused. That includes a blend whose own
   fuel and oxygen cancel to within one part in 10^13.
 
@@ -71,6 +70,7 @@ With `--exit-temp`:
 - A number that rounds to zero has no minus sign.
 
 With `--dry`:
+- A gas with a multiple of steam's atoms, such as `(H2O)2`, is part of the dry gas.
 - A gas that's under 0.001% in every row is still named in that note, even if it has a dry column.
 - The dry columns of gases that can form, and their note, are there even if no row has figures.
 - A name is checked even if its gas can't form, so `--fuel H2 --dry CO2,CO2` is refused.

@@ -1,12 +1,17 @@
 # flame
 
-Finds how hot a burner's flame gets, and what its exhaust is made of, across a range of air supplies.
-It looks for the mixture of ideal gases and solid soot with the lowest free energy, at the
+flame is a command that tells an engineer how hot a burner's flame gets, what its exhaust is made of,
+and where soot becomes stable, across a range of air supplies. You give it a fuel and a table of heat
+properties. It looks for the mixture of ideal gases and solid soot with the lowest free energy, at the
 temperature where that mixture holds the same energy as the inlets. No heat is lost to the walls,
 unless you ask for a furnace's heat balance.
 
-Build it with `stet build -o flame`. Then:
+Before you rely on a number, read [Limits that can mislead](#limits-that-can-mislead).
 
+## Running it
+Build the command, and then burn methane in air with the sample table:
+
+    $ stet build -o flame
     $ ./flame examples/properties.csv --fuel CH4 --to 1.5 --step 0.4
       Air     Air   Flame    Soot      N2     O2    CO2     H2O     CO      H2     OH      H      O     NO    CH4    NH3
     ratio     mol       K     mol       %      %      %       %      %       %      %      %      %      %      %      %
@@ -19,7 +24,10 @@ Build it with `stet build -o flame`. Then:
     Air and soot are per mole of fuel. Gases are percent of the wet gas, by mole.
     Under 0.001% in every row: C2H2, HCN.
 
-Liquid octane, and then natural gas in preheated air at 10 bar, as CSV:
+Each row is for one air ratio, where 1 is just enough air to burn the fuel. A `-` means no soot.
+
+The first command below burns liquid octane. The second burns natural gas in preheated air at 10 bar,
+and prints CSV.
 
     ./flame examples/properties.csv --fuel 'CH3(CH2)6CH3(l)' --from 1 --to 1
     ./flame examples/properties.csv --fuel CH4:90,C2H6:6,N2:4 --air O2:20.9,N2:78.2,Ar:0.9 --air-temp 600 --pressure 10 --csv
@@ -45,9 +53,6 @@ and the other rows are still printed. The exit code is 0 if every row has a flam
 2 for a bad option, inlet or table, 3 if the output or a note couldn't be written, and 141
 if the output's reader went away.
 
-**A sooty band between two clean rows needs a finer `--step` to be seen.** For example,
-`--fuel CH4:1,H2:3 --from 0.05` misses one from 0.079 to 0.143, which `--step 0.01` finds.
-
 ## A furnace
 Give `--exit-temp` to see how much heat reaches the load, and what excess air or preheat is worth:
 
@@ -72,9 +77,6 @@ still the temperature with no heat lost.
 - **Unburnt** is the exhaust's own lower heating value, soot included.
 
 The three add up to 100, plus the air's own heating value and any preheat.
-
-**Water never condenses, so heat is understated below the dew point,** which is about 330 K for
-methane in air.
 
 An exit temperature outside any possible product's rows is refused, with exit code 2. If only a
 row's flame is unknown, Flame is `?` and the reason ends the line. If its exhaust is unknown, the row
@@ -102,9 +104,6 @@ Each named gas gets a column at the end, in the order given, with its percent of
 mole. That's all of the row's gas except steam, which is any gas with the atoms of H2O. Soot isn't
 gas. With `--exit-temp`, the gas is the exhaust's, and otherwise it's the flame's.
 
-**A real exhaust stops reacting as it cools, so an analyzer may read far more CO and NO than a cool
-equilibrium has.**
-
 A name that's empty, is given twice, is steam, or isn't in the table with the role `gas` is refused,
 with exit code 2. Where the dry gas is under a millionth of the wet gas, the figures are `?`, which
 doesn't change the exit code. A row with no wet figures has no dry ones. With `--csv`, the columns
@@ -114,7 +113,8 @@ A gas with an element that wasn't supplied gets no column, and isn't refused, so
 fuel. `--fuel H2 --dry O2,CO2` adds just O2. If no column is left, the output is as without `--dry`.
 
 ## The table
-It's a CSV file with a row for each species and temperature, and each species' temperatures rise.
+The table is a CSV file with a row for each species and temperature, and each species' temperatures
+rise. examples/properties.csv is a sample for 250 to 3500 K.
 
     species,role,T_K,H_kJ_mol,S_J_mol_K
     CO2,gas,298.15,-393.508,213.786
@@ -123,8 +123,7 @@ It's a CSV file with a row for each species and temperature, and each species' t
     C2H5OH(l),inlet,298.15,-277.6,
 
 - `species` is a formula, which may end in `(g)`, `(l)` or `(s)`. A gas can't be listed both with
-  `(g)` and without. Other spellings count as isomers, so list each gas just once: having both `OH`
-  and `HO` gives wrong flames.
+  `(g)` and without. Other spellings count as isomers, as HCN and HNC are.
 - `role` is `gas` for a possible product, `soot` for `C(s)`, or `inlet` for something that can be
   supplied but is never a product. Gases and soot can be supplied too. A flame has to be within the
   rows of every possible product, so make a fuel whose rows stop early an `inlet`.
@@ -139,85 +138,123 @@ that's missing, in that order, is named, with exit code 2. A species with 0 part
     $ ./flame slip.csv --fuel CH4
     flame: H is supplied, but the table has no H2O with the role gas
 
-**No other missing product is noticed, not even CO or H2,** though a rich flame is wrong without them.
-
 To catch a table in other units or from another zero, each row from 270 to 320 K of a `gas` with the
 atoms of H2O has to have an enthalpy from -247 to -237, and of CO2 from -399 to -389, ends included.
 Otherwise the table is refused, whatever is burned, with the first such line and exit code 2.
-**A table with no such row passes, and wrong units in an inlet's rows aren't noticed.**
 
-The heat capacity is taken as constant between rows. With rows 200 K apart, that moved the flames
-that were compared by less than 0.5 K.
+## Limits that can mislead
+The output has no warning for any of these.
 
-examples/properties.csv is a sample for 250 to 3500 K. It was worked out from NASA-style polynomials,
-mostly GRI-Mech 3.0's, which were written down without the source at hand. It gives the well-known
-flame temperatures to within 5 K, but use data of your own for design work.
+The model is simpler than a real burner:
+- **Water never condenses.** Heat is understated below the dew point, which is about 330 K for methane
+  in air.
+- **A real exhaust stops reacting as it cools.** An analyzer may read far more CO and NO than a cool
+  equilibrium has.
+- **A cool, rich exhaust is given as equilibrium's soot and methane,** which a real one doesn't reach.
+  Methane soots below an air ratio of 0.82 at 450 K, against 0.30 in the flame.
+- **Silicon and metals count as needing no oxygen,** so an air ratio of 1 is too little air for silane.
+- **A sooty band between two clean rows needs a finer `--step` to be seen.** For example,
+  `--fuel CH4:1,H2:3 --from 0.05` misses one from 0.079 to 0.143, which `--step 0.01` finds.
 
-## What's proved, checked and tested
-Here the *feed* is a mole of fuel with its air, and a *possible product* is a gas or soot in the
-table whose elements are all in the feed. A species' *range* runs from its first temperature in the
-table to its last. A *row* is a line of the results, for one air ratio.
+The answers are only as good as the table:
+- **The sample table isn't for design work.** It was worked out from NASA-style polynomials, mostly
+  GRI-Mech 3.0's, which were written down without the source at hand. It gives the well-known flame
+  temperatures to within 5 K, but use data of your own.
+- **Rows far apart cost accuracy,** because the heat capacity is taken as constant between them. With
+  rows 200 K apart, the flames that were compared moved by less than 0.5 K. With only 298.15, 1000 and
+  3500 K, methane's flame is 34 K low.
+- **Only a missing main product is noticed.** A table with no CO or H2 is accepted, though a rich flame
+  is wrong without them.
+- **A gas that's listed under two spellings counts twice.** Having both `OH` and `HO` gives wrong flames.
+- **Wrong units or another zero can get through.** A table with no row of steam or CO2 from 270 to
+  320 K passes the check on their enthalpies, and wrong units in an inlet's rows aren't noticed.
+- **A lone `"` in a table's cell can swallow the rows up to the next one,** as with ditto marks in a
+  column of notes.
 
-**Proved, for every input.** The proofs stop short of the printing, and don't say that the program
-finishes, or never crashes.
-- If a formula is accepted, its atom counts are exactly what its text spells, at any nesting.
-- In a table that's accepted, each species has a name of its own, the atoms that it spells, and
-  rising temperatures. No gas is there both with `(g)` and without, and only `C(s)` is soot. Each row
-  of steam or CO2 from 270 to 320 K has an enthalpy in the range given above.
-- The feed has just the elements of the fuel's and the air's species, leaving out any with 0 parts.
-  Its atoms and its enthalpy are the sums of theirs, apart from rounding.
-- No flame or exhaust is worked out from a table that lacks the main product of a supplied C, H, N, O
-  or S. That check passes every table that has them.
-- A flame lists every gas that's a possible product, and no other. It has soot only if that's a
-  possible product too.
-- Nothing is extrapolated. An inlet outside its range is refused, unless it has 0 parts, and a
-  flame's temperature is within the range of every possible product.
-- A flame is called too hot only if the equilibrium at the end of the named product's range still
-  holds less energy than the feed. Too cold is the reverse. If two products' ranges are said not to
-  overlap, they don't.
-- If one row's flame has soot and another's doesn't, a soot limit is found between them. Each limit
-  is within the air ratios that you asked for, and none is given twice. It's pinned between a sooty
-  flame and a clean one, a millionth of an air ratio apart, unless unknown flames lie between them.
-  With `--exit-temp`, all of this goes for the exhausts.
-- An exit temperature is accepted just if it's within the range of every possible product. Each
-  exhaust is at that temperature, and lists the same products as a flame would. The Flame beside it,
-  or the reason for having none, is the same as without `--exit-temp`.
-- A furnace's percents are given only if the fuel's heating value is above 0. Heat, Flue and Unburnt
-  then add up, within 0.0001, to the feed's enthalpy less that of what it burns to, as a percent of
-  that value. **Only that total is proved, and not any one of the three.** The proof covers heating
-  values of at least 1 kJ, and energies up to 100 GJ, per mole of fuel.
-- The names for `--dry` are accepted just if each is a gas in the table, isn't steam and is given
-  once. Steam is every gas with the atoms of H2O, and nothing else. Just the names that are possible
-  products are kept, in their order.
-- A mixture has dry figures just if at least a millionth of its gas isn't steam. Each is then the
-  named gas's share of that dry gas, from 0 to 100%.
+## What's proved and what's only tested
+In short, it's proved that formulas are counted exactly, that the right products take part, and that
+nothing is extrapolated. Every answer is checked for its atoms, energy and equilibrium before it's
+given. It's only tested that the search finds an answer, and that the answer is printed correctly.
 
-**Checked on every run.** A flame or an exhaust that fails one of these checks isn't given. It's
-proved that every row's flame and exhaust pass them, for that row's feed and the burner's pressure.
-src/laws.stet states the checks apart from the solver, but both use the same interpolated properties.
+A proof holds for every input, but it doesn't say that the program finishes, or never crashes. Below,
+the *feed* is a mole of fuel with its air, and a *possible product* is a gas or soot in the table whose
+elements are all in the feed. A species' *range* runs from its first temperature in the table to its
+last.
+
+### Formulas and the table
+**Proved:** An accepted formula has exactly the atoms that its text spells, at any nesting. In an
+accepted table, each species has a name of its own, the atoms that it spells, and rising temperatures.
+No gas is there both with `(g)` and without, and only `C(s)` is soot. Steam and CO2 pass the check on
+their enthalpies from 270 to 320 K.
+
+**Only tested:** Good formulas and tables are accepted, and every line is read with its role and
+numbers. The first bad line is the one that's named. The check that enthalpy and entropy rise together
+and the interpolation between rows are also only tested.
+
+### The feed and its products
+**Proved:** The feed has just the elements of the fuel's and the air's species, leaving out any with 0
+parts. Its atoms and its enthalpy are the sums of theirs, apart from rounding. A flame lists just the
+gases that are possible products, and has soot only if that's one too. No flame or exhaust is worked
+out from a table that lacks a supplied element's main product, and that check passes every table that
+has them.
+
+**Only tested:** A good blend is accepted and split into its names, and one with a number left out is
+refused. An air ratio stands for the right amount of air. The first missing main product is the one
+that's named.
+
+### Ranges
+**Proved:** An inlet outside its range is refused, unless it has 0 parts. A flame is within the range
+of every possible product, and an exit temperature is accepted just if it is too. A flame is called
+too hot only if the equilibrium at the end of the named product's range still holds less energy than
+the feed, and too cold is the reverse. If two ranges are said not to overlap, they don't.
+
+### Atoms, energy and equilibrium
+**Checked on every run:** A flame or an exhaust isn't given unless it passes these checks. It's proved
+that none gets past them, for its row's feed and the burner's pressure. src/laws.stet states them
+apart from the solver, but both use the same interpolated properties.
 - Each element is conserved to one part in a billion, and no amount is negative.
-- The mixture meets the textbook conditions for the lowest free energy, including whether soot is
-  stable, to one part in ten million. A gas's fraction may also be off by 1e-100.
 - The energy balances to 0.01 J for each mole of atoms, which is about 0.001 K. For a furnace's
   exhaust, that counts the Heat in kJ/mol.
+- The mixture meets the textbook conditions for the lowest free energy, including whether soot is
+  stable, to one part in ten million. A gas's fraction may also be off by 1e-100.
 
-**Only tested:**
-- Reading the input: that good formulas, tables and blends are accepted, that every line of the table
-  is read with its role and numbers, the check that enthalpy and entropy rise together, splitting a
-  blend or `--dry` into names, and that each option reaches the right place.
-- Refusing a repeated option or a blend with a number left out, and which missing main product or bad
-  line is named.
-- The interpolated properties, and how much air a ratio stands for.
-- That the search finds an answer, and that the textbook conditions make it the lowest. That a row
-  with no flame gets the right kind of reason, such as out of range, or no room for its atoms.
-- Finding a soot limit that no two rows show, next to a row that's out of range.
-- A furnace's heating value, what its feed burns to, each of its three percents, and that they're
-  given whenever they can be.
-- That a row's dry figures come from its own mixture, and that asking for them changes nothing else.
-- That no column or note names a gas that can't form.
-- The exit codes and all of the printing, including the wet percents and the notes on soot.
+**Only tested:** The search finds an answer, and the textbook conditions do make it the lowest. A row
+with no flame gets the right kind of reason, such as out of range, or no room for its atoms.
+
+### Soot limits
+**Proved:** If one row's flame has soot and another's doesn't, a limit is found between them. Each
+limit is within the air ratios that you asked for, and none is given twice. It's pinned between a sooty
+flame and a clean one, a millionth of an air ratio apart, unless unknown flames lie between them. With
+`--exit-temp`, all of this goes for the exhausts.
+
+**Only tested:** A limit that no two rows show is still found next to a row that's out of range.
+
+### A furnace
+**Proved:** Each exhaust is at the exit temperature, and lists the same products as a flame would. The
+Flame beside it, or the reason for having none, is the same as without `--exit-temp`. Percents are
+given only if the fuel's heating value is above 0. Heat, Flue and Unburnt then add up, within 0.0001,
+to the feed's enthalpy less that of what it burns to, as a percent of that value. That proof covers
+heating values of at least 1 kJ, and energies up to 100 GJ, per mole of fuel.
+
+**Only tested:** Each of the three percents is right on its own, and they're given whenever they can
+be. The heating value and what the feed burns to are also only tested.
+
+### Dry figures
+**Proved:** The names for `--dry` are accepted just if each is a gas in the table, isn't steam and is
+given once. Steam is every gas with the atoms of H2O, and nothing else. Just the names that are
+possible products are kept, in their order. A mixture has dry figures just if at least a millionth of
+its gas isn't steam. Each is then the named gas's share of that dry gas, from 0 to 100%.
+
+**Only tested:** The list is split into its names, a row's dry figures come from its own mixture, and
+asking for them changes nothing else.
+
+### Options and output
+**Only tested:** Each option reaches the right place, and a repeated one is refused. No column or note
+names a gas that can't form. The exit codes and all of the printing are only tested too, including the
+wet percents and the notes on soot.
 
 The tests use flames that can be worked out by hand, well-known flame temperatures, a separate
 solver's results, and made-up gases that are hard to balance. For generated command lines,
 src/audit.tests also checks the printed rows' atoms, energy and equilibrium, a furnace's percents and
-books, and the dry figures, with none of the program's code.
+books, and the dry figures, with none of the program's code. Run `stet prove` for the proofs, and
+`stet test --scripts` for the tests.
